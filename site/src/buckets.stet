@@ -10,15 +10,21 @@ pub fn band_of(signature: [u32], band: Size, size: BandSize) -> [u32] {
   signature[band * size..(band + 1) * size]
 }
 
+// Whether `bands` are just those in which the two signatures agree.
+pub spec fn are_shared_bands(bands: [Size], first: [u32], second: [u32], banding: Banding) -> Bool {
+  size = banding.size
+  first.size == second.size == banding.bands * size
+    and bands.all(band => band < banding.bands)
+    and every band in 0..banding.bands {
+      bands.has(band)
+        == (first[band * size..band * size + size] == second[band * size..band * size + size])
+    }
+}
+
 // The bands in which two documents share a bucket.
 pub fn shared_bands(first: [u32], second: [u32], banding: Banding) -> List<Size> {
   require first.size == second.size == banding.scramblings()
-  claim every band in result { band < banding.bands }
-  claim every band in 0..banding.bands {
-    result.has(band) == (band_of(first, band, banding.size) == band_of(second, band, banding.size))
-  }
-
-  claim if first == second { result.size == banding.bands }
+  claim are_shared_bands(result, first, second, banding)
 
   var shared = List<Size>()
   for band in 0..banding.bands {

@@ -1,6 +1,19 @@
+import ./corpus { Corpus }
 import ./documents { Document }
+import ./report { Report }
+import ./settings { Settings }
 
 // The documents are numbered from 1.
 pub fn documents_of(texts: [Text]) -> List<Document> {
   List.filled_by(texts.size, at => Document { id: at + 1, title: "Memo {at + 1}", text: texts[at] })
 }
+
+pub fn report_of(texts: [Text], settings: Settings) -> Report {
+  corpus = Corpus(documents_of(texts), settings.phrase_length)
+  Report(corpus, settings.banding, settings.draw, settings.threshold)
+}
+
+// With so few words to choose from, generated texts often overlap.
+pub type Token = red | tape | fee
+
+pub fn text_of(tokens: [Token]) -> Text { tokens.map(token => token.name).join(" ") }
