@@ -1,0 +1,46 @@
+fn sample(text: Str) -> Sample { Sample { title: text, text } }
+
+fn pile_of(texts: [Text]) -> Pile {
+  var pile = Pile()
+  pile.add(texts.map(text => sample(text)))
+  pile
+}
+
+fn names(pile: Pile) -> List<Text> { pile.documents.map(document => document.name()) }
+
+test "documents keep their numbers when others are removed, revised or put back" {
+  var pile = pile_of(["a", "b", "c"])
+  removed = copy pile.documents[1]
+  pile.remove([removed])
+  pile.revise(3, sample("changed"))
+  pile.add([sample("d")])
+  expect names(pile) == ["1. a", "3. changed", "4. d"]
+
+  pile.put_back([removed])
+  expect names(pile) == ["1. a", "2. b", "3. changed", "4. d"]
+}
+
+test "putting a document back never replaces the one that took its number" {
+  var pile = pile_of(["a", "b"])
+  removed = copy pile.documents
+  pile.remove(removed)
+  pile.add([sample("new")])
+  pile.put_back(removed)
+  expect names(pile) == ["1. new", "2. a", "3. b"]
+}
+
+test "a full pile takes no more" {
+  var pile = pile_of(List.filled(99, "a"))
+  expect pile.add([sample("b"), sample("c")]) fails :too_many(1)
+  pile.add([sample("b")])
+  expect pile.put_back([Document { id: 200, title: "", text: "" }]) fails :too_many(0)
+  expect pile.documents.size == 100
+}
+
+test "a document that's too long is refused, along with the rest of its paste" {
+  var pile = pile_of(["a".repeat(40_000)])
+  long = Sample { title: "Long", text: "a".repeat(40_001) }
+  expect pile.add([sample("b"), long]) fails :too_long("Long")
+  expect pile.revise(1, long) fails :too_long("Long")
+  expect pile.documents.map(document => document.text.size) == [40_000]
+}
