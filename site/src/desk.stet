@@ -1,0 +1,31 @@
+// The page's state, and all that follows from it. The documents may be confidential, so they're
+// kept for this tab alone: they outlast a reload, and go when it's closed.
+import storage
+import ./corpus { Corpus }
+import ./documents { Pile }
+import ./report { Outcome, Report }
+import ./samples
+import ./settings { Settings }
+
+live saved_pile = storage.slot("pile", pile_of_memos(), area: :session)
+live saved_settings = storage.slot("settings", Settings {}, area: :session)
+
+pub live pile = @saved_pile.value
+pub live chosen = @saved_settings.value
+
+// This is a value of its own so that the other settings don't make the corpus again.
+live phrase_length = @chosen.phrase_length
+live cut_up = Corpus(@pile.documents, @phrase_length)
+
+pub live findings = Report(@cut_up, @chosen.banding, @chosen.draw, @chosen.threshold)
+pub live pairs = @findings.pairs()
+
+pub fn count(outcome: Outcome) -> Int { @pairs.count(pair => pair.outcome == outcome) }
+
+pub fn choose(choices: Settings) { @saved_settings.set(choices) }
+
+fn pile_of_memos() -> Pile {
+  var memos = Pile()
+  memos.add(samples.memos) catch _ { panic("the memos fit in a pile") }
+  memos
+}

@@ -1,0 +1,87 @@
+// The settings, which stay beside every screen.
+import icons { Icon }
+import ./desk
+import ./settings { Banding, Settings }
+
+pub view Dials() {
+  // This only matters on a narrow screen, where the settings are folded away.
+  var is_open = false
+
+  live chosen = desk.chosen
+  live banding = @chosen.banding
+
+  fn regroup(regrouped: Banding) { desk.choose(Settings { ..@chosen, banding: regrouped }) }
+
+  fn scramble_again() {
+    desk.choose(Settings { ..@chosen, draw: @chosen.draw % settings.max_draw + 1 })
+  }
+
+  <aside class="dials" class.open={@is_open} aria-label="Settings">
+    <h2>"Settings"</h2>
+    <button class="fold" aria-expanded={@is_open} on.click={@is_open = not @is_open}>
+      <Icon name={icons.sliders_horizontal}/>"Settings"
+    </button>
+    <div class="knobs">
+      <Dial
+        label="Threshold"
+        reading="{@chosen.threshold}%"
+        hint="The share of their phrases that near duplicates have in common."
+        setting={@chosen.threshold}
+        most={100}
+        on.turn={desk.choose(Settings { ..@chosen, threshold: value })}
+      />
+      <Dial
+        label="Words in a phrase"
+        reading="{@chosen.phrase_length}"
+        hint="With longer phrases, each small edit counts for more."
+        setting={@chosen.phrase_length}
+        most={settings.max_phrase_length}
+        on.turn={desk.choose(Settings { ..@chosen, phrase_length: value })}
+      />
+      <Dial
+        label="Bands"
+        reading="{@banding.bands}"
+        hint="Each band is another chance to share a bucket."
+        setting={@banding.bands}
+        most={settings.max_bands}
+        on.turn={regroup(Banding { ..@banding, bands: value })}
+      />
+      <Dial
+        label="Numbers in a band"
+        reading="{@banding.size}"
+        hint="All of them must agree, so more is stricter."
+        setting={@banding.size}
+        most={settings.max_band_size}
+        on.turn={regroup(Banding { ..@banding, size: value })}
+      />
+      <div class="luck">
+        <button on.click={scramble_again()}><Icon name={icons.dices}/>"Scramble again"</button>
+        <small>
+          "Draw {@chosen.draw}, of {banding_text(@banding)}. Another draw shows how much was luck."
+        </small>
+      </div>
+      <button class="link" disabled={@chosen == Settings {}} on.click={desk.choose(Settings {})}>
+        "Reset the settings"
+      </button>
+    </div>
+  </aside>
+}
+
+fn banding_text(banding: Banding) -> Text {
+  banding.scramblings().with_noun("scrambling", "scramblings")
+}
+
+view Dial(label: Str, reading: Str, hint: Str, setting: Int, most: Int, on.turn: Int) {
+  <label class="dial">
+    <span>{label} <b>{reading}</b></span>
+    <input
+      type="range"
+      aria-label={label}
+      min="1"
+      max={most}
+      value={setting}
+      on.input={on.turn(value)}
+    />
+    <small>{hint}</small>
+  </label>
+}

@@ -1,0 +1,55 @@
+// The first screen: how the buckets did on the whole pile.
+import ./desk
+import ./report { Outcome }
+
+pub view Results() {
+  <Scoreboard/>
+  <TooShort/>
+}
+
+view Scoreboard() {
+  live leads = desk.count(:found) + desk.count(:false_lead)
+
+  <section class="scoreboard">
+    <h2>
+      "The buckets picked {@leads.with_commas()} of {desk.pairs.size.with_noun("pair", "pairs")} for a closer look"
+    </h2>
+    <p class="lede">
+      "On a real dump, software checks only those. Here every pair was also counted exactly, to see what the shortcut got wrong."
+    </p>
+    <div class="scores">
+      <Score outcome={:found} meaning="Shared a bucket, and met your threshold."/>
+      <Score outcome={:missed} meaning="Met your threshold, but never shared a bucket."/>
+      <Score outcome={:false_lead} meaning="Shared a bucket, but fell short of your threshold."/>
+    </div>
+  </section>
+}
+
+view Score(outcome: Outcome, meaning: Str) {
+  live count = desk.count(outcome)
+
+  <div class="score" data-outcome={outcome}>
+    <h3>
+      <b>{@count.with_commas()}</b> " " if @count == 1 { {outcome.label} } else { {outcome.plural} }
+    </h3>
+    <p>{meaning}</p>
+  </div>
+}
+
+view TooShort() {
+  live too_short = desk.findings.corpus.too_short
+
+  if not @too_short.is_empty() {
+    <section class="too-short">
+      <h2>"Too short to compare"</h2>
+      <p class="lede">
+        "A phrase takes {desk.chosen.phrase_length.with_noun("word", "words")}, so these have no phrases, no signature and no bucket."
+      </p>
+      <ul>
+        for document in @too_short {
+          <li><b>{document.name()}</b> <q>{document.text}</q></li>
+        }
+      </ul>
+    </section>
+  }
+}
