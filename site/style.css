@@ -47,6 +47,19 @@ body { background: var(--desk); }
 }
 
 .masthead h1 { font-size: clamp(1.6rem, 3vw, 2.3rem); line-height: 1.1; }
+.masthead nav { display: flex; gap: 0.25rem; }
+
+.masthead nav a {
+  padding: 0.45rem 0.9rem;
+  border-radius: 2rem;
+  color: inherit;
+  font-weight: 600;
+  text-decoration: none;
+  white-space: nowrap;
+}
+
+.masthead nav a:hover { background: var(--border); }
+.masthead nav a[aria-current] { background: var(--foreground); color: var(--sheet); }
 
 main { display: grid; grid-template-columns: minmax(0, 1fr); align-content: start; gap: 2.4rem; }
 section { display: grid; grid-template-columns: minmax(0, 1fr); align-content: start; gap: 0.8rem; }

@@ -2,7 +2,7 @@
 // kept for this tab alone: they outlast a reload, and go when it's closed.
 import storage
 import ./corpus { Corpus }
-import ./documents { Pile }
+import ./documents { Document, Pile, Sample }
 import ./report { Outcome, Report }
 import ./samples
 import ./settings { Settings }
@@ -23,6 +23,25 @@ pub live pairs = @findings.pairs()
 pub fn count(outcome: Outcome) -> Int { @pairs.count(pair => pair.outcome == outcome) }
 
 pub fn choose(choices: Settings) { @saved_settings.set(choices) }
+
+// The made-up memos that are still in the pile, and haven't been edited.
+pub live memos_left = @pile.documents.filter(document => samples.memos.has(document.sample()))
+
+// If the samples are refused, then nothing is removed either.
+pub fn add(added: [Sample], in_place_of: List<Document> = []) {
+  @saved_pile.change(it => {
+    var changed = copy it
+    changed.remove(in_place_of)
+    changed.add(added)
+    it = changed
+  })
+}
+
+pub fn revise(id: Int, sample: Sample) { @saved_pile.change(it => it.revise(id, sample)) }
+
+pub fn remove(unwanted: [Document]) { @saved_pile.change(it => it.remove(unwanted)) }
+
+pub fn put_back(removed: [Document]) { @saved_pile.change(it => it.put_back(removed)) }
 
 fn pile_of_memos() -> Pile {
   var memos = Pile()

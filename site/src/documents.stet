@@ -18,6 +18,15 @@ pub fn Document.sample(self) -> Sample { Sample { title: @title, text: @text } }
 
 pub type Refusal = too_many(room: Int) | too_long(title: Text)
 
+pub fn Refusal.explain(self) -> Text {
+  match self {
+    :too_many(room) =>
+      "The page compares up to {max_documents} documents, and has room for {room} more."
+    :too_long(title) =>
+      "“{title}” is too long. Cut it to {max_document_bytes / 1000} KB, or about 6,000 words."
+  }
+}
+
 pub type Pile { pub readonly documents: List<Document> = [] } where documents.size <= max_documents
   // No two documents have the same number.
   claim every later in 0..@documents.size {

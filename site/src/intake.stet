@@ -1,0 +1,94 @@
+// The form that adds documents, from a paste or from text files.
+import icons { Icon }
+import uploads
+import widgets/toasts
+import ./desk
+import ./documents { Sample, max_document_bytes }
+import ./samples
+
+// These outlast the form, so that a look at another screen doesn't lose a paste.
+var pasted = ""
+var replaces_memos = true
+
+var problem: Text? = none
+
+pub view Intake() {
+  live waiting = samples.from_paste(@pasted)
+
+  fn submit() {
+    if add(@waiting) { @pasted = "" }
+  }
+
+  <section class="intake">
+    <h2>"Add your own samples"</h2>
+    <p class="lede">
+      "Nothing is uploaded. Your documents stay in this tab, and aren't kept after it's closed."
+    </p>
+    <uploads.DropZone on.files={add_files(value)}>
+      <form on.submit={submit()}>
+        <label>
+          "Paste documents, with a line of --- between them"
+          <textarea
+            placeholder="The first document\n---\nThe second document"
+            value={edit @pasted}
+            on.input={@problem = none}
+          ></textarea>
+        </label>
+        if @problem is some(message) { <p class="alert danger" role="alert">{message}</p> }
+        <div class="row">
+          <button class="primary" disabled={@waiting.is_empty()}>
+            if @waiting.is_empty() { "Add documents" } else { "Add {count_of(@waiting)}" }
+          </button>
+          <uploads.FileButton accept="text/*,.txt,.md,.eml" on.files={add_files(value)}>
+            <Icon name={icons.file_up}/>"Add text files"
+          </uploads.FileButton>
+          if not desk.memos_left.is_empty() {
+            <label>
+              <input type="checkbox" checked={edit @replaces_memos}/>"Replace the made-up memos"
+            </label>
+          }
+        </div>
+      </form>
+    </uploads.DropZone>
+  </section>
+}
+
+fn count_of(added: [Sample]) -> Text { added.size.with_noun("document", "documents") }
+
+// Returns false, and says why, if the samples were refused.
+fn add(added: [Sample]) -> Bool {
+  if added.is_empty() { return false }
+  desk.add(added, in_place_of: if @replaces_memos { desk.memos_left } else { [] }) catch refusal {
+    @problem = "Nothing was added. {refusal.explain()}"
+    return false
+  }
+
+  @problem = none
+  toasts.show("Added {count_of(added)}.", kind: :success)
+  true
+}
+
+action add_files(files: List<File>) {
+  queue if running
+
+  var added = List<Sample>()
+  for file in files {
+    title = Files.name(file)
+
+    // A huge file is refused before it's read.
+    if Files.size(file) > max_document_bytes {
+      @problem = "Nothing was added. {documents.Refusal.too_long(title).explain()}"
+      return
+    }
+
+    text = await Files.read_text(file) else {
+      @problem =
+        "Nothing was added. “{title}” isn't plain UTF-8 text, so copy its words and paste them."
+      return
+    }
+
+    added.push(Sample { title, text })
+  }
+
+  _ = add(added)
+}

@@ -1,0 +1,72 @@
+import test_tabs { BrowserTab, css, open_tab }
+
+with test_tabs
+
+const paste_box = "Paste documents, with a line of --- between them"
+
+fn titles(tab: BrowserTab) -> List<Text> { tab.texts(css(".cards h3")) }
+
+test "a paste replaces the made-up memos, and outlasts a reload" {
+  tab = open_tab("/")
+  tab.click("Documents")
+  expect tab.is_disabled("Add documents")
+  tab.type(paste_box, "Pay the man\non Friday\n---\nPAY THE MAN, on Friday!\n---\nNo")
+  tab.click("Add 3 documents")
+  expect tab.value(paste_box) == ""
+
+  tab.reload()
+  expect titles(tab) == ["1. Pay the man", "2. PAY THE MAN, on Friday!", "3. No"]
+  expect tab.texts(css(".cards small")) == ["3 phrases", "3 phrases", "Too short to compare"]
+  tab.click("Results")
+  expect tab.texts(css(".score b")) == ["1", "0", "0"]
+}
+
+test "a paste can join the memos, and isn't kept beyond its tab" {
+  tab = open_tab("/?show=documents")
+  tab.click("Replace the made-up memos")
+  tab.type(paste_box, "A secret")
+  tab.click("Add 1 document")
+  expect titles(tab).last() == "25. A secret"
+  tab.close()
+  expect titles(open_tab("/?show=documents")).last() == "24. Margin note"
+}
+
+test "a paste that's half done waits while another screen is shown" {
+  tab = open_tab("/?show=documents")
+  tab.type(paste_box, "Half a thought")
+  tab.click("Results")
+  tab.back()
+  expect tab.value(paste_box) == "Half a thought"
+}
+
+test "a paste that's refused stays in the box, and the memos stay in the pile" {
+  tab = open_tab("/?show=documents")
+  too_many = "memo\n---\n".repeat(101)
+  tab.type(paste_box, too_many)
+  tab.click("Add 101 documents")
+  expect tab.texts(css("form .alert"))
+    == ["Nothing was added. The page compares up to 100 documents, and has room for 100 more."]
+  expect tab.value(paste_box) == too_many and titles(tab).size == 24
+}
+
+test "each dropped file is one document, named after the file" {
+  tab = open_tab("/?show=documents")
+  tab.add_file("a.txt", "text/plain", "one two\n---\nthree four".bytes)
+  tab.add_file("b.txt", "text/plain", "five".bytes)
+  tab.drop_files(css(".drop-zone"), ["a.txt", "b.txt"])
+  expect titles(tab) == ["1. a.txt", "2. b.txt"]
+}
+
+test "a file that's too long, or isn't text, is refused by name" {
+  (bytes, reason) = each(
+    (List.filled(40_001, u8(97)), "is too long. Cut it to 40 KB, or about 6,000 words."),
+    (List.filled(4, u8(255)), "isn't plain UTF-8 text, so copy its words and paste them."),
+  )
+
+  tab = open_tab("/?show=documents")
+  tab.add_file("good.txt", "text/plain", "one two three".bytes)
+  tab.add_file("bad.pdf", "application/pdf", bytes)
+  tab.drop_files(css(".drop-zone"), ["good.txt", "bad.pdf"])
+  expect tab.texts(css("form .alert")) == ["Nothing was added. “bad.pdf” {reason}"]
+  expect titles(tab).size == 24
+}
