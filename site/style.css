@@ -63,6 +63,7 @@ body { background: var(--desk); }
 
 main { display: grid; grid-template-columns: minmax(0, 1fr); align-content: start; gap: 2.4rem; }
 section { display: grid; grid-template-columns: minmax(0, 1fr); align-content: start; gap: 0.8rem; }
+h2, h3 { font-family: var(--font-heading); }
 section > h2 { margin: 0; font-size: 1.5rem; line-height: 1.2; }
 .lede { max-width: 46rem; margin: -0.3rem 0 0.2rem; color: var(--muted-foreground); }
 

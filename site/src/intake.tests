@@ -42,7 +42,7 @@ test "a paste that's half done waits while another screen is shown" {
 test "a paste that's refused stays in the box, and the memos stay in the pile" {
   tab = open_tab("/?show=documents")
   too_many = "memo\n---\n".repeat(101)
-  tab.type(paste_box, too_many)
+  tab.paste(paste_box, too_many)
   tab.click("Add 101 documents")
   expect tab.texts(css("form .alert"))
     == ["Nothing was added. The page compares up to 100 documents, and has room for 100 more."]

@@ -1,3 +1,6 @@
+.shelf { outline: none; }
+h2 { margin: 0 auto 0 0; font-size: 1.5rem; }
+
 .cards {
   display: grid;
   grid-template-columns: repeat(auto-fill, minmax(16rem, 1fr));

@@ -1,19 +1,54 @@
 // The screen that lists the documents.
+import icons { Icon }
+import widgets/toasts
 import ./desk
 import ./documents { Document }
+import ./editor { Editor }
 import ./intake { Intake }
+import ./samples
 
 pub view Shelf() {
+  live all = desk.pile.documents
+
   <Intake/>
-  <section>
-    <h2>"{desk.pile.documents.size.with_noun("document", "documents")} in the pile"</h2>
+  <section class="shelf" tabindex="-1">
+    <header class="row">
+      <h2>"{@all.size.with_noun("document", "documents")} in the pile"</h2>
+      if desk.memos_left.is_empty() {
+        <button on.click={add_memos()}>"Add the made-up memos"</button>
+      }
+      if not @all.is_empty() { <button on.click={remove(@all)}>"Remove all"</button> }
+    </header>
+    if @all.is_empty() {
+      <p class="empty">"Paste a few samples above, or try the made-up memos."</p>
+    }
     <ul class="cards">
-      for document in desk.pile.documents { <Card document={document}/> }
+      for document in @all { <Card document={document}/> }
     </ul>
   </section>
 }
 
+fn add_memos() {
+  desk.add(samples.memos) catch refusal { toasts.show(refusal.explain(), kind: :error) }
+}
+
+action remove(unwanted: List<Document>) {
+  overlap if running
+
+  desk.remove(unwanted)
+  what = match unwanted {
+    [only] => "“{only.title}”"
+    else => "{unwanted.size} documents"
+  }
+
+  if await toasts.show_with_button("Removed {what}.", "Undo") {
+    desk.put_back(unwanted) catch refusal { toasts.show(refusal.explain(), kind: :error) }
+  }
+}
+
 view Card(document: Document) {
+  var is_editing = false
+
   live corpus = desk.findings.corpus
 
   <li>
@@ -25,6 +60,23 @@ view Card(document: Document) {
       } else {
         <small class="badge warning">"Too short to compare"</small>
       }
+      <button
+        class="ghost icon small"
+        aria-label="Edit {document.name()}"
+        on.click={@is_editing = true}
+      >
+        <Icon name={icons.pencil}/>
+      </button>
+      <button
+        class="ghost icon small"
+        aria-label="Remove {document.name()}"
+        on.click={remove([document])}
+      >
+        <Icon name={icons.trash}/>
+      </button>
     </footer>
+    if @is_editing {
+      <Editor document={document} on.close={@is_editing = false}/>
+    }
   </li>
 }

@@ -1,0 +1,60 @@
+import test_tabs { BrowserTab, css, open_tab }
+
+with test_tabs
+
+fn titles(tab: BrowserTab) -> List<Text> { tab.texts(css(".cards h3")) }
+
+test "a removal can be undone, without undoing what was done since" {
+  tab = open_tab("/?show=documents")
+  tab.click("Remove 2. Bridge inspection, as released")
+  expect tab.is_visible("23 documents in the pile")
+  tab.click("Edit 1. Bridge inspection, draft")
+  tab.type("Title", " First draft ")
+  tab.click("Save")
+  tab.click("Undo")
+  expect titles(tab)[..2] == ["1. First draft", "2. Bridge inspection, as released"]
+}
+
+test "the pile can be emptied, and the memos brought back once" {
+  tab = open_tab("/?show=documents")
+  expect not tab.is_visible("Add the made-up memos")
+  tab.click("Remove all")
+  expect titles(tab) == [] and tab.is_visible("Removed 24 documents.")
+  tab.click("Add the made-up memos")
+  expect titles(tab).size == 24 and not tab.is_visible("Add the made-up memos")
+}
+
+test "an edit changes the results, and a canceled one is forgotten" {
+  tab = open_tab("/?show=documents")
+  tab.click("Edit 7. Paving contract, amended")
+  tab.type("Text", "Withdrawn")
+  tab.click("Cancel")
+  tab.click("Edit 7. Paving contract, amended")
+  expect tab.value("Text").contains("$840,000")
+
+  tab.type("Title", "")
+  tab.type("Text", "Withdrawn")
+  tab.click("Save")
+  tab.click("Results")
+  expect tab.texts(css(".score b")) == ["7", "2", "1"]
+  expect tab.texts(css(".too-short b")) == ["7. Withdrawn", "23. Sticky note", "24. Margin note"]
+}
+
+test "an edit that's too long stays in its dialog" {
+  tab = open_tab("/?show=documents")
+  tab.click("Edit 24. Margin note")
+  tab.paste("Text", "a".repeat(40_001))
+  tab.click("Save")
+  expect tab.texts(css("dialog .alert"))
+    == ["“Margin note” is too long. Cut it to 40 KB, or about 6,000 words."]
+}
+
+test "a memo that she has edited isn't replaced along with the others" {
+  tab = open_tab("/?show=documents")
+  tab.click("Edit 24. Margin note")
+  tab.type("Text", "My own words")
+  tab.click("Save")
+  tab.type("Paste documents, with a line of --- between them", "More of them")
+  tab.click("Add 1 document")
+  expect titles(tab) == ["24. Margin note", "25. More of them"]
+}
