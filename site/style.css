@@ -16,6 +16,8 @@
   --found: light-dark(#12705c, #5fd0b3);
   --missed: light-dark(#bb2d22, #ff8d80);
   --false-lead: light-dark(#8f5c00, #eeb955);
+
+  --marker: light-dark(#ffdf5e, #7a6210);
 }
 
 /* Whatever stands for an outcome takes its color from --tone. */
@@ -23,6 +25,11 @@
 [data-outcome="missed"] { --tone: var(--missed); }
 [data-outcome="false_lead"] { --tone: var(--false-lead); }
 [data-outcome="passed_over"] { --tone: var(--muted-foreground); }
+
+/* Whatever stands for one document of a pair, or for both, takes its color from --ink. */
+[data-side="a"] { --ink: light-dark(#2b62c4, #86b0ff); }
+[data-side="b"] { --ink: light-dark(#a23b96, #e896dd); }
+[data-side="both"] { --ink: light-dark(#45524f, #bcc7c4); }
 
 body { background: var(--desk); }
 
@@ -66,6 +73,27 @@ section { display: grid; grid-template-columns: minmax(0, 1fr); align-content: s
 h2, h3 { font-family: var(--font-heading); }
 section > h2 { margin: 0; font-size: 1.5rem; line-height: 1.2; }
 .lede { max-width: 46rem; margin: -0.3rem 0 0.2rem; color: var(--muted-foreground); }
+
+.two-up { display: grid; grid-template-columns: repeat(auto-fit, minmax(min(18rem, 100%), 1fr)); gap: 1rem; }
+
+.panel {
+  display: grid;
+  grid-template-columns: minmax(0, 1fr);
+  align-content: start;
+  gap: 0.7rem;
+  margin: 0;
+  padding: 1rem 1.2rem;
+  border: 1px solid var(--border);
+  border-radius: 10px;
+  background: var(--sheet);
+}
+
+.panel p, .panel h3 { margin: 0; }
+.panel figcaption { margin: 0; color: inherit; font-size: inherit; }
+
+.legend { display: flex; flex-wrap: wrap; gap: 0.3rem 1.2rem; margin: 0; padding: 0; font-size: 0.88rem; list-style: none; }
+.legend li { display: flex; align-items: center; gap: 0.4rem; margin: 0; }
+.legend [data-side]::before { content: ""; width: 0.75em; height: 0.75em; border-radius: 2px; background: var(--ink); }
 
 @media (max-width: 56rem) {
   .desk { grid-template-columns: minmax(0, 1fr); gap: 1rem; padding: 1rem 0.9rem 3rem; }

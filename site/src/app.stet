@@ -1,22 +1,27 @@
 // Shows a reporter how MinHash pairs up nearly identical documents, and where it goes wrong.
 import widgets/toasts
+import ./desk
 import ./dials { Dials }
+import ./following { Following }
+import ./parts
 import ./results { Results }
 import ./shelf { Shelf }
 
 table Screen | label: Str {
   results    | "Results"
+  pair       | "Follow a pair"
   documents  | "Documents"
 }
 
 // The screen is in the query and not the path, so that any host of static files can serve the page.
-view Page(show: Screen = :results) at "/" {
+view Page(show: Screen = :results, edit a: Int = 0, edit b: Int = 0) at "/" {
   <div class="desk">
-    <Masthead current={show}/>
+    <Masthead current={show} a={@a} b={@b}/>
     <Dials/>
     <main>
       match show {
         :results => <Results/>
+        :pair => <Following a={edit @a} b={edit @b}/>
         :documents => <Shelf/>
       }
     </main>
@@ -24,7 +29,7 @@ view Page(show: Screen = :results) at "/" {
   </div>
 }
 
-view Masthead(current: Screen) {
+view Masthead(current: Screen, a: Int, b: Int) {
   <header class="masthead">
     <hgroup>
       <h1>"Spotting Nearly Identical Documents"</h1>
@@ -34,10 +39,23 @@ view Masthead(current: Screen) {
     </hgroup>
     <nav>
       for screen in Screen.all {
-        <a href="/?show={screen.name}" aria-current={if screen == current { "page" }}>
+        <a href={link_to(screen, a, b)} aria-current={if screen == current { "page" }}>
           {screen.label}
         </a>
       }
     </nav>
   </header>
+}
+
+// The pair that's being followed goes along to the other screens, so that it's there on her return.
+fn link_to(screen: Screen, a: Int, b: Int) -> Href {
+  if desk.pile.find(a) is not none and desk.pile.find(b) is not none {
+    return "/?show={screen.name}&a={a}&b={b}"
+  }
+
+  if screen == :pair and desk.most_telling is some(pair) {
+    return parts.pair_link(desk.findings, pair)
+  }
+
+  "/?show={screen.name}"
 }

@@ -20,6 +20,9 @@ live cut_up = Corpus(@pile.documents, @phrase_length)
 pub live findings = Report(@cut_up, @chosen.banding, @chosen.draw, @chosen.threshold)
 pub live pairs = @findings.pairs()
 
+// The pair to start with: the most alike of those that were missed, or else the most alike of all.
+pub live most_telling = @pairs.max_by(pair => (pair.outcome == :missed, pair.overlap.percent()))
+
 pub fn count(outcome: Outcome) -> Int { @pairs.count(pair => pair.outcome == outcome) }
 
 pub fn choose(choices: Settings) { @saved_settings.set(choices) }

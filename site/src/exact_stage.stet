@@ -1,0 +1,80 @@
+// The last stage: the exact count, and the passages that differ.
+import extra/diff_view
+import extra/prose_diff
+import ./parts { Sheet }
+import ./phrases { Overlap }
+import ./settings { Threshold }
+import ./trace { Side, Trace }
+
+pub view ExactStage(trace: Trace) {
+  <p class="lede">
+    "Now there's no guessing: every phrase is looked up in the other document. Only this count can make a pair near duplicates."
+  </p>
+  <Tally overlap={trace.pair.overlap} threshold={trace.settings.threshold}/>
+  <Differences trace={trace}/>
+}
+
+view Tally(overlap: Overlap, threshold: Threshold) {
+  live needed = overlap.needed(threshold)
+
+  <figure class="tally panel">
+    <figcaption>
+      <b>
+        "{overlap.shared} of {overlap.total().with_noun("phrase", "phrases")} shared ({overlap.percent()}%)."
+      </b>
+      " Your threshold of {threshold}% takes {@needed}, so the pair "
+      if overlap.meets(threshold) { "meets it." } else { "is {@needed - overlap.shared} short." }
+    </figcaption>
+    <div class="bar" aria-hidden="true">
+      <span data-side="both" style.flex-grow={overlap.shared}></span>
+      <span data-side="a" style.flex-grow={overlap.only_first}></span>
+      <span data-side="b" style.flex-grow={overlap.only_second}></span>
+      <i style.left="{threshold}%"><small>"{threshold}%"</small></i>
+    </div>
+    <ul class="legend">
+      <li data-side="both">"{overlap.shared} in both"</li>
+      <li data-side="a">"{overlap.only_first} only in A"</li>
+      <li data-side="b">"{overlap.only_second} only in B"</li>
+    </ul>
+  </figure>
+}
+
+view Differences(trace: Trace) {
+  var shows_every_mark = false
+
+  <header class="row">
+    <h3>
+      if trace.has_identical_wording() {
+        "The wording is identical"
+      } else {
+        "Where the wording differs"
+      }
+    </h3>
+    <label class="end">
+      <input type="checkbox" role="switch" checked={edit @shows_every_mark}/>
+      "Compare capitals and punctuation too"
+    </label>
+  </header>
+  if @shows_every_mark {
+    <div class="panel">
+      <p class="muted">"This shows the edits that turn A into B."</p>
+      <diff_view.Prose
+        before={prose_diff.from_text(trace.a.entry.document.text)}
+        after={prose_diff.from_text(trace.b.entry.document.text)}
+        whole_text={true}
+      />
+    </div>
+  } else {
+    <div class="two-up">
+      for side in Side.all { <Highlighted trace={trace} side={side}/> }
+    </div>
+  }
+}
+
+view Highlighted(trace: Trace, side: Side) {
+  <Sheet side={side} document={trace.version(side).entry.document}>
+    for index, passage in trace.passages(side) key index {
+      if passage.differs { <mark>{passage.text}</mark> } else { {passage.text} }
+    }
+  </Sheet>
+}

@@ -1,0 +1,62 @@
+// The screen on which one pair is chosen, and followed through the stages.
+import ./desk
+import ./exact_stage { ExactStage }
+import ./parts { Letter, Verdict }
+import ./trace { Side, Trace }
+
+// `a` and `b` are the numbers of two documents, which may not be in the pile any more.
+pub view Following(edit a: Int, edit b: Int) {
+  live corpus = desk.findings.corpus
+
+  <section class="following">
+    <div class="pickers">
+      <Picker side={:a} id={edit @a}/>
+      <Picker side={:b} id={edit @b}/>
+    </div>
+    if desk.pile.find(@a) is none or desk.pile.find(@b) is none or @a == @b {
+      <p class="empty">
+        if desk.pile.documents.size < 2 {
+          "It takes two documents to make a pair. " <a href="/?show=documents">"Add documents"</a>
+        } else {
+          "Choose two different documents to follow."
+        }
+      </p>
+    } else if @corpus.position(@a) is some(first) and @corpus.position(@b) is some(second) {
+      <Trail trace={Trace.of(desk.findings, first, second)} key={(@a, @b)}/>
+    } else {
+      for document in @corpus.too_short if document.id == @a or document.id == @b {
+        <p class="alert warning">
+          "“{document.title}” is too short to compare, since a phrase takes {@corpus.length.with_noun("word", "words")}."
+        </p>
+      }
+    }
+  </section>
+}
+
+view Picker(side: Side, edit id: Int) {
+  <label class="picker">
+    <Letter side={side}/>
+    <select aria-label="Document {side.letter}" value={edit @id}>
+      if desk.pile.find(@id) is none { <option value={@id}>"Choose a document"</option> }
+      for document in desk.pile.documents { <option value={document.id}>{document.name()}</option> }
+    </select>
+  </label>
+}
+
+view Trail(trace: Trace) {
+  <p class="finding" role="status"><Verdict outcome={trace.pair.outcome}/> " {explain(trace)}"</p>
+  <ExactStage trace={trace}/>
+}
+
+fn explain(trace: Trace) -> Text {
+  overlap = trace.pair.overlap
+  share = "{overlap.percent()}% of their phrases"
+  threshold = "your {trace.settings.threshold}%"
+  buckets = trace.pair.shared_bands.size.with_noun("bucket", "buckets")
+  match trace.pair.outcome {
+    :found => "They met in {buckets}, and share {share}, which meets {threshold}."
+    :missed => "They share {share}, which meets {threshold}, but they never met in a bucket."
+    :false_lead => "They met in {buckets}, but share only {share}, which is under {threshold}."
+    :passed_over => "They never met in a bucket, and share {share}, which is under {threshold}."
+  }
+}

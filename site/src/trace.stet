@@ -1,0 +1,90 @@
+// One pair of documents, with all that the stages show about it.
+import diff
+import ./corpus { Entry }
+import ./phrases
+import ./report { Pair, Report }
+import ./settings { Settings }
+import ./signatures { Signature }
+import ./words { Word }
+
+pub table Side | letter: Str {
+  a            | "A"
+  b            | "B"
+}
+
+pub fn Side.other(self) -> Side {
+  if self == :a { :b } else { :a }
+}
+
+// `in_order` has the phrase that starts at each word, so it has repeats where the text does.
+pub data Version { entry: Entry, signature: Signature, words: List<Word>, in_order: List<Text> }
+
+fn Version.of(report: Report, at: Size) -> Version {
+  entry = report.corpus.entries[at]
+  found = words.find_words(entry.document.text)
+  in_order = phrases.cut(found.map(word => word.spelling), entry.length)
+  Version { entry, signature: report.signatures[at], words: found, in_order }
+}
+
+fn Version.wording(self) -> List<Text> { @words.map(word => word.spelling) }
+
+pub data Trace { pair: Pair, settings: Settings, a: Version, b: Version }
+
+pub fn Trace.of(report: Report, first: Size, second: Size) -> Trace {
+  Trace {
+    pair: report.pair(first, second),
+    settings: Settings {
+      phrase_length: report.corpus.length,
+      banding: report.banding,
+      threshold: report.threshold,
+      draw: report.draw,
+    },
+    a: Version.of(report, first),
+    b: Version.of(report, second),
+  }
+}
+
+pub fn Trace.version(self, side: Side) -> read Version {
+  if side == :a { @a } else { @b }
+}
+
+pub fn Trace.has_identical_wording(self) -> Bool { @a.wording() == @b.wording() }
+
+pub data Passage { text: Text, differs: Bool }
+
+// One side's whole text, divided into what the other side has in the same order and what it lacks.
+pub fn Trace.passages(self, side: Side) -> List<Passage> {
+  version = @version(side)
+  text = version.entry.document.text
+  var passages = List<Passage>(), reached: Size = 0
+  for (start, end) in changed_spans(version.words, @changed_words(side)) {
+    passages.push(Passage { text: text[reached..start], differs: false })
+    passages.push(Passage { text: text[start..end], differs: true })
+    reached = end
+  }
+
+  passages.push(Passage { text: text[reached..], differs: false })
+  passages
+}
+
+fn Trace.changed_words(self, side: Side) -> List<Size> {
+  diff.items(@a.wording(), @b.wording()).filter_map(change => match change {
+    :removed(at) if side == :a => at
+    :added(at) if side == :b => at
+    else => none
+  })
+}
+
+// Changed words that are next to each other make one span, from its first byte to its last.
+fn changed_spans(all: [Word], changed: [Size]) -> List<(Size, Size)> {
+  var spans = List<(Size, Size)>()
+  for index, at in changed {
+    if index > 0 and changed[index - 1] == at - 1 {
+      spans[spans.size - 1].1 = all[at].end
+    } else {
+      spans.push((all[at].start, all[at].end))
+    }
+  }
+
+  spans
+}
