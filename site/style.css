@@ -29,7 +29,7 @@
 /* Whatever stands for one document of a pair, or for both, takes its color from --ink. */
 [data-side="a"] { --ink: light-dark(#2b62c4, #86b0ff); }
 [data-side="b"] { --ink: light-dark(#a23b96, #e896dd); }
-[data-side="both"] { --ink: light-dark(#45524f, #bcc7c4); }
+[data-side="both"] { --ink: light-dark(#66726e, #9aa6a2); }
 
 body { background: var(--desk); }
 

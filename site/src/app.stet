@@ -6,6 +6,7 @@ import ./following { Following }
 import ./parts
 import ./results { Results }
 import ./shelf { Shelf }
+import ./trail { Stage }
 
 table Screen | label: Str {
   results    | "Results"
@@ -14,14 +15,19 @@ table Screen | label: Str {
 }
 
 // The screen is in the query and not the path, so that any host of static files can serve the page.
-view Page(show: Screen = :results, edit a: Int = 0, edit b: Int = 0) at "/" {
+view Page(
+  show: Screen = :results,
+  edit a: Int = 0,
+  edit b: Int = 0,
+  edit stage: Stage = :phrases,
+) at "/" {
   <div class="desk">
     <Masthead current={show} a={@a} b={@b}/>
     <Dials/>
     <main>
       match show {
         :results => <Results/>
-        :pair => <Following a={edit @a} b={edit @b}/>
+        :pair => <Following a={edit @a} b={edit @b} stage={edit @stage}/>
         :documents => <Shelf/>
       }
     </main>

@@ -1,11 +1,11 @@
 // The screen on which one pair is chosen, and followed through the stages.
 import ./desk
-import ./exact_stage { ExactStage }
-import ./parts { Letter, Verdict }
+import ./parts { Letter }
 import ./trace { Side, Trace }
+import ./trail { Stage, Trail }
 
 // `a` and `b` are the numbers of two documents, which may not be in the pile any more.
-pub view Following(edit a: Int, edit b: Int) {
+pub view Following(edit a: Int, edit b: Int, edit stage: Stage) {
   live corpus = desk.findings.corpus
 
   <section class="following">
@@ -22,7 +22,7 @@ pub view Following(edit a: Int, edit b: Int) {
         }
       </p>
     } else if @corpus.position(@a) is some(first) and @corpus.position(@b) is some(second) {
-      <Trail trace={Trace.of(desk.findings, first, second)} key={(@a, @b)}/>
+      <Trail trace={Trace.of(desk.findings, first, second)} stage={edit @stage} key={(@a, @b)}/>
     } else {
       for document in @corpus.too_short if document.id == @a or document.id == @b {
         <p class="alert warning">
@@ -41,22 +41,4 @@ view Picker(side: Side, edit id: Int) {
       for document in desk.pile.documents { <option value={document.id}>{document.name()}</option> }
     </select>
   </label>
-}
-
-view Trail(trace: Trace) {
-  <p class="finding" role="status"><Verdict outcome={trace.pair.outcome}/> " {explain(trace)}"</p>
-  <ExactStage trace={trace}/>
-}
-
-fn explain(trace: Trace) -> Text {
-  overlap = trace.pair.overlap
-  share = "{overlap.percent()}% of their phrases"
-  threshold = "your {trace.settings.threshold}%"
-  buckets = trace.pair.shared_bands.size.with_noun("bucket", "buckets")
-  match trace.pair.outcome {
-    :found => "They met in {buckets}, and share {share}, which meets {threshold}."
-    :missed => "They share {share}, which meets {threshold}, but they never met in a bucket."
-    :false_lead => "They met in {buckets}, but share only {share}, which is under {threshold}."
-    :passed_over => "They never met in a bucket, and share {share}, which is under {threshold}."
-  }
 }

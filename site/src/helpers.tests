@@ -1,7 +1,8 @@
 import ./corpus { Corpus }
 import ./documents { Document }
 import ./report { Report }
-import ./settings { Settings }
+import ./settings { PhraseLength, Settings }
+import ./trace { Trace }
 
 // The documents are numbered from 1.
 pub fn documents_of(texts: [Text]) -> List<Document> {
@@ -11,6 +12,10 @@ pub fn documents_of(texts: [Text]) -> List<Document> {
 pub fn report_of(texts: [Text], settings: Settings) -> Report {
   corpus = Corpus(documents_of(texts), settings.phrase_length)
   Report(corpus, settings.banding, settings.draw, settings.threshold)
+}
+
+pub fn trace_of(first: Str, second: Str, length: PhraseLength) -> Trace {
+  Trace.of(report_of([first, second], Settings { phrase_length: length }), 0, 1)
 }
 
 // With so few words to choose from, generated texts often overlap.

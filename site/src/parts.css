@@ -20,7 +20,10 @@
   font: 700 0.85rem var(--font-sans);
 }
 
-.sheet { padding: 1rem 0 0.6rem; background: var(--sheet); box-shadow: var(--lift); }
+.holders { color: var(--ink); font: 600 0.85rem var(--font-sans); text-align: end; white-space: nowrap; }
+.holders[data-side="both"] { font-weight: 400; }
+
+.sheet { padding: 1rem 0 0.6rem; background: var(--sheet); box-shadow: var(--lift); overflow-wrap: anywhere; }
 .sheet h3 { display: flex; gap: 0.5rem; align-items: center; margin: 0 1.2rem 0.4rem; font-size: 1.05rem; }
 
 .sheet p {
@@ -31,5 +34,3 @@
   font: 0.88rem/1.7 var(--font-typed);
   white-space: pre-wrap;
 }
-
-.sheet { overflow-wrap: anywhere; }

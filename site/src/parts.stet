@@ -1,7 +1,7 @@
 // Small pieces that several screens draw.
 import ./documents { Document }
 import ./report { Outcome, Pair, Report }
-import ./trace { Side }
+import ./trace { Side, Trace }
 
 pub fn pair_link(report: Report, pair: Pair) -> Href {
   "/?show=pair&a={report.document(pair.first).id}&b={report.document(pair.second).id}"
@@ -13,6 +13,15 @@ pub view Verdict(outcome: Outcome) {
 
 pub view Letter(side: Side) {
   <span class="letter" data-side={side}>{side.letter}</span>
+}
+
+// Says whether a phrase from one side is in the other side too.
+pub view Holders(trace: Trace, side: Side, phrase: Str) {
+  if trace.shares(phrase) {
+    <small class="holders" data-side="both">"in both"</small>
+  } else {
+    <small class="holders" data-side={side}>"only in {side.letter}"</small>
+  }
 }
 
 // A document's text, on a sheet of paper.

@@ -12,10 +12,6 @@ pub table Side | letter: Str {
   b            | "B"
 }
 
-pub fn Side.other(self) -> Side {
-  if self == :a { :b } else { :a }
-}
-
 // `in_order` has the phrase that starts at each word, so it has repeats where the text does.
 pub data Version { entry: Entry, signature: Signature, words: List<Word>, in_order: List<Text> }
 
@@ -46,6 +42,10 @@ pub fn Trace.of(report: Report, first: Size, second: Size) -> Trace {
 
 pub fn Trace.version(self, side: Side) -> read Version {
   if side == :a { @a } else { @b }
+}
+
+pub fn Trace.shares(self, phrase: Str) -> Bool {
+  @a.entry.phrases.has(phrase) and @b.entry.phrases.has(phrase)
 }
 
 pub fn Trace.has_identical_wording(self) -> Bool { @a.wording() == @b.wording() }

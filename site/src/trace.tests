@@ -1,8 +1,4 @@
-import ./helpers { Token, report_of, text_of }
-
-fn trace_of(first: Str, second: Str, length: settings.PhraseLength) -> Trace {
-  Trace.of(report_of([first, second], Settings { phrase_length: length }), 0, 1)
-}
+import ./helpers { Token, text_of, trace_of }
 
 fn marked(trace: Trace, side: Side) -> Text {
   trace.passages(side).map(it => if it.differs { "[{it.text}]" } else { it.text }).join("")

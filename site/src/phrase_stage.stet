@@ -1,0 +1,120 @@
+// The first stage: the two texts, and a window that slides along them a word at a time.
+import browser
+import ./parts { Letter, Sheet }
+import ./signatures { phrase_number }
+import ./spots { Spot }
+import ./trace { Side, Trace }
+
+const steps_shown = 5
+
+pub view PhraseStage(trace: Trace, spot: Spot, on.move: Spot) {
+  <p class="lede">
+    "Each document is cut into overlapping phrases of {trace.settings.phrase_length.with_noun("word", "words")}, and each phrase gets a number. Capitals and punctuation are ignored, so the same words always get the same number."
+  </p>
+  <Staircase trace={trace} spot={spot} on.move={on.move(value)}/>
+  <div class="two-up">
+    for side in Side.all {
+      <HeatedText trace={trace} side={side} spot={spot} on.move={on.move(value)}/>
+    }
+  </div>
+  <p class="muted">
+    "The yellower a word, the more of its phrases the other document lacks. Click any word to see the phrase that starts there."
+  </p>
+}
+
+// The phrases around the spot, each set one word further along than the last.
+view Staircase(trace: Trace, spot: Spot, on.move: Spot) {
+  live count = trace.version(spot.side).in_order.size
+  live first = (spot.at - steps_shown / 2).clamp(0, max(0, @count - steps_shown))
+
+  <div class="panel">
+    <div class="slider">
+      <div class="segmented" role="group" aria-label="Document to slide along">
+        for side in Side.all {
+          <button
+            aria-label="Slide along {side.letter}"
+            aria-pressed={side == spot.side}
+            on.click={on.move(Spot { ..spot, side })}
+          >
+            <Letter side={side}/>
+          </button>
+        }
+      </div>
+      <input
+        type="range"
+        aria-label="Word that the phrase starts at"
+        min="1"
+        max={@count}
+        value={spot.at + 1}
+        on.input={on.move(Spot { ..spot, at: value - 1 })}
+      />
+      <output>"From word {spot.at + 1}"</output>
+    </div>
+    <ol class="staircase">
+      for at in @first..min(@first + steps_shown, @count) {
+        <Step trace={trace} from={@first} spot={Spot { ..spot, at }} is_current={at == spot.at}/>
+      }
+    </ol>
+  </div>
+}
+
+view Step(trace: Trace, from: Size, spot: Spot, is_current: Bool) {
+  live phrase = spots.phrase_at(trace, spot)
+  live passed = trace.version(spot.side).words[from..spot.at]
+
+  <li aria-current={is_current}>
+    <span class="indented">
+      // The earlier words are there to take up room, so that each word lines up with its copies.
+      <span class="passed" aria-hidden="true">
+        for at, word in @passed key at { "{word.spelling} " }
+      </span>
+      <span class="phrase">{@phrase}</span>
+    </span>
+    <span class="number">{Int(phrase_number(@phrase)).with_commas()}</span>
+    <parts.Holders trace={trace} side={spot.side} phrase={@phrase}/>
+  </li>
+}
+
+view HeatedText(trace: Trace, side: Side, spot: Spot, on.move: Spot) {
+  live version = trace.version(side)
+  live tiles = spots.tiles(trace, side)
+
+  // The other document shows the same phrase, if it has it.
+  live start = if side == spot.side {
+    spot.at
+  } else {
+    spots.find(trace, side, spots.phrase_at(trace, spot))?.at
+  }
+
+  task keep_phrase_in_view {
+    restart on @start
+
+    await next_draw()
+    scroll_to_phrase(side)
+  }
+
+  <Sheet side={side} document={@version.entry.document}>
+    {@version.entry.document.text[..@version.words[0].start]}
+    for at, tile in @tiles key at {
+      <span
+        class="word"
+        class.framed={@start is some(start) and start <= at < start + @version.entry.length}
+        style.--heat="{tile.heat}%"
+        on.click={on.move(Spot { side, at })}
+      >
+        {tile.word}
+      </span>
+      {tile.after}
+    }
+  </Sheet>
+}
+
+// This scrolls only the sheet. Scrolling the page too would pull the slider from under the pointer.
+fn scroll_to_phrase(side: Side) {
+  word = document.query_selector(".sheet[data-side={side.name}] .framed") else return
+  paper = word.parent_element else return
+  (inner, outer) = (word.get_bounding_client_rect(), paper.get_bounding_client_rect())
+  if inner.top < outer.top or inner.bottom > outer.bottom {
+    paper.scroll_top += inner.top - outer.top - outer.height / 2.0
+  }
+}

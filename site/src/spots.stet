@@ -1,0 +1,47 @@
+// Places in a pair's texts, and what the phrases there have in common with the other text.
+import ./trace { Side, Trace }
+
+// The phrase that starts at one word of one document.
+pub data Spot { side: Side, at: Size }
+
+// The last few words start no phrase, so they stand for the last one.
+pub fn nearest(trace: Trace, spot: Spot) -> Spot {
+  Spot { ..spot, at: min(spot.at, trace.version(spot.side).in_order.size - 1) }
+}
+
+pub fn phrase_at(trace: Trace, spot: Spot) -> Text { trace.version(spot.side).in_order[spot.at] }
+
+pub fn find(trace: Trace, side: Side, phrase: Str) -> Spot? {
+  Spot { side, at: try trace.version(side).in_order.find_where(other => other == phrase) }
+}
+
+// The first phrase that the two don't share, or else the first phrase of all.
+pub fn first_difference(trace: Trace) -> Spot {
+  for side in Side.all {
+    if trace.version(side).in_order.find_where(phrase => not trace.shares(phrase)) is some(at) {
+      return Spot { side, at }
+    }
+  }
+
+  Spot { side: :a, at: 0 }
+}
+
+// A word as it's written, and the text after it. `heat` is the percentage of the phrases that it's
+// part of which the other document lacks.
+pub data Tile { word: Text, after: Text, heat: Int }
+
+pub fn tiles(trace: Trace, side: Side) -> List<Tile> {
+  version = trace.version(side)
+  text = version.entry.document.text
+  is_shared = version.in_order.map(phrase => trace.shares(phrase))
+  List.filled_by(version.words.size, at => {
+    word = version.words[at]
+    next_start = version.words.get(at + 1)?.start else text.size
+    covering = is_shared[max(0, at + 1 - version.entry.length)..min(at + 1, is_shared.size)]
+    Tile {
+      word: text[word.start..word.end],
+      after: text[word.end..next_start],
+      heat: 100 * covering.count(shared => not shared) / covering.size,
+    }
+  })
+}
