@@ -88,7 +88,8 @@ section > h2 { margin: 0; font-size: 1.5rem; line-height: 1.2; }
   background: var(--sheet);
 }
 
-.panel p, .panel h3 { margin: 0; }
+.panel p { margin: 0; }
+.panel h3 { margin: 0; font-size: 1.2rem; }
 .panel figcaption { margin: 0; color: inherit; font-size: inherit; }
 
 .legend { display: flex; flex-wrap: wrap; gap: 0.3rem 1.2rem; margin: 0; padding: 0; font-size: 0.88rem; list-style: none; }

@@ -7,6 +7,8 @@ pub fn pair_link(report: Report, pair: Pair) -> Href {
   "/?show=pair&a={report.document(pair.first).id}&b={report.document(pair.second).id}"
 }
 
+pub fn number_text(number: u32) -> Text { Int(number).with_commas() }
+
 pub view Verdict(outcome: Outcome) {
   <span class="verdict" data-outcome={outcome}>{outcome.label}</span>
 }

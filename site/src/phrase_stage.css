@@ -22,6 +22,8 @@
 .phrase { font-weight: 700; }
 .number { color: var(--muted-foreground); }
 
+.wins { max-height: 6.6rem; overflow-y: auto; color: var(--muted-foreground); line-height: 2.2rem; }
+
 .word {
   padding: 0.1em 0;
   background: color-mix(in srgb, var(--marker) var(--heat), transparent);

@@ -1,17 +1,21 @@
 // The first stage: the two texts, and a window that slides along them a word at a time.
 import browser
-import ./parts { Letter, Sheet }
+import ./parts { Holders, Letter, Sheet, number_text }
+import ./ranking
 import ./signatures { phrase_number }
 import ./spots { Spot }
 import ./trace { Side, Trace }
 
 const steps_shown = 5
 
-pub view PhraseStage(trace: Trace, spot: Spot, on.move: Spot) {
+pub view PhraseStage(trace: Trace, spot: Spot, on.move: Spot, on.open: Size) {
   <p class="lede">
     "Each document is cut into overlapping phrases of {trace.settings.phrase_length.with_noun("word", "words")}, and each phrase gets a number. Capitals and punctuation are ignored, so the same words always get the same number."
   </p>
-  <Staircase trace={trace} spot={spot} on.move={on.move(value)}/>
+  <div class="panel">
+    <Staircase trace={trace} spot={spot} on.move={on.move(value)}/>
+    <Wins trace={trace} spot={spot} on.open={on.open(value)}/>
+  </div>
   <div class="two-up">
     for side in Side.all {
       <HeatedText trace={trace} side={side} spot={spot} on.move={on.move(value)}/>
@@ -27,35 +31,33 @@ view Staircase(trace: Trace, spot: Spot, on.move: Spot) {
   live count = trace.version(spot.side).in_order.size
   live first = (spot.at - steps_shown / 2).clamp(0, max(0, @count - steps_shown))
 
-  <div class="panel">
-    <div class="slider">
-      <div class="segmented" role="group" aria-label="Document to slide along">
-        for side in Side.all {
-          <button
-            aria-label="Slide along {side.letter}"
-            aria-pressed={side == spot.side}
-            on.click={on.move(Spot { ..spot, side })}
-          >
-            <Letter side={side}/>
-          </button>
-        }
-      </div>
-      <input
-        type="range"
-        aria-label="Word that the phrase starts at"
-        min="1"
-        max={@count}
-        value={spot.at + 1}
-        on.input={on.move(Spot { ..spot, at: value - 1 })}
-      />
-      <output>"From word {spot.at + 1}"</output>
-    </div>
-    <ol class="staircase">
-      for at in @first..min(@first + steps_shown, @count) {
-        <Step trace={trace} from={@first} spot={Spot { ..spot, at }} is_current={at == spot.at}/>
+  <div class="slider">
+    <div class="segmented" role="group" aria-label="Document to slide along">
+      for side in Side.all {
+        <button
+          aria-label="Slide along {side.letter}"
+          aria-pressed={side == spot.side}
+          on.click={on.move(Spot { ..spot, side })}
+        >
+          <Letter side={side}/>
+        </button>
       }
-    </ol>
+    </div>
+    <input
+      type="range"
+      aria-label="Word that the phrase starts at"
+      min="1"
+      max={@count}
+      value={spot.at + 1}
+      on.input={on.move(Spot { ..spot, at: value - 1 })}
+    />
+    <output>"From word {spot.at + 1}"</output>
   </div>
+  <ol class="staircase">
+    for at in @first..min(@first + steps_shown, @count) {
+      <Step trace={trace} from={@first} spot={Spot { ..spot, at }} is_current={at == spot.at}/>
+    }
+  </ol>
 }
 
 view Step(trace: Trace, from: Size, spot: Spot, is_current: Bool) {
@@ -70,9 +72,26 @@ view Step(trace: Trace, from: Size, spot: Spot, is_current: Bool) {
       </span>
       <span class="phrase">{@phrase}</span>
     </span>
-    <span class="number">{Int(phrase_number(@phrase)).with_commas()}</span>
-    <parts.Holders trace={trace} side={spot.side} phrase={@phrase}/>
+    <span class="number">{number_text(phrase_number(@phrase))}</span>
+    <Holders trace={trace} side={spot.side} phrase={@phrase}/>
   </li>
+}
+
+// Leads forward from a phrase to the places that it has in the signature.
+view Wins(trace: Trace, spot: Spot, on.open: Size) {
+  live phrase = spots.phrase_at(trace, spot)
+  live won = ranking.wins(trace, spot.side, @phrase)
+
+  <p class="wins">
+    if @won.is_empty() {
+      "“{@phrase}” is never the smallest, so {spot.side.letter}'s signature leaves it out."
+    } else {
+      "“{@phrase}” gets into {spot.side.letter}'s signature under"
+      for index in @won {
+        " " <button class="small" on.click={on.open(index)}>"scrambling {index + 1}"</button>
+      }
+    }
+  </p>
 }
 
 view HeatedText(trace: Trace, side: Side, spot: Spot, on.move: Spot) {

@@ -48,6 +48,10 @@ pub fn Trace.shares(self, phrase: Str) -> Bool {
   @a.entry.phrases.has(phrase) and @b.entry.phrases.has(phrase)
 }
 
+pub fn Trace.agrees_at(self, index: Size) -> Bool { @a.signature[index] == @b.signature[index] }
+
+pub fn Trace.agreements(self) -> Int { signatures.agreements(@a.signature, @b.signature) }
+
 pub fn Trace.has_identical_wording(self) -> Bool { @a.wording() == @b.wording() }
 
 pub data Passage { text: Text, differs: Bool }

@@ -4,25 +4,39 @@ import widgets/tabs
 import ./exact_stage { ExactStage }
 import ./parts { Verdict }
 import ./phrase_stage { PhraseStage }
-import ./spots
+import ./signature_stage { SignatureStage }
+import ./spots { Spot }
 import ./trace { Trace }
 
 pub table Stage | label: Str {
   phrases       | "Phrases"
+  signatures    | "Signatures"
   exact         | "Exact check"
 }
 
 pub view Trail(trace: Trace, edit stage: Stage) {
-  // A change of settings can leave this out of range, so the stages are given the nearest spot.
+  // A change of settings can leave these out of range, so the stages get the nearest that fits.
   var wanted_spot = spots.first_difference(trace)
+  var wanted_index: Size = 0
 
   live spot = spots.nearest(trace, @wanted_spot)
+  live index = min(@wanted_index, trace.settings.banding.scramblings() - 1)
 
   // The control that was pressed may go with its stage, so the focus moves to the new stage.
   fn go_to(next: Stage) {
     @stage = next
     Window.focus("trail")
     Window.scroll_into_view("finding")
+  }
+
+  fn show_phrase(found: Spot) {
+    @wanted_spot = found
+    go_to(:phrases)
+  }
+
+  fn show_scrambling(chosen: Size) {
+    @wanted_index = chosen
+    go_to(:signatures)
   }
 
   <div class="trail" id="trail" tabindex="-1">
@@ -44,7 +58,18 @@ pub view Trail(trace: Trace, edit stage: Stage) {
     </tabs.Tabs>
     <tabs.Panel id="stages" class="stage">
       match @stage {
-        :phrases => <PhraseStage trace={trace} spot={@spot} on.move={@wanted_spot = value}/>
+        :phrases => <PhraseStage
+          trace={trace}
+          spot={@spot}
+          on.move={@wanted_spot = value}
+          on.open={show_scrambling(value)}
+        />
+        :signatures => <SignatureStage
+          trace={trace}
+          index={@index}
+          on.pick={@wanted_index = value}
+          on.locate={show_phrase(value)}
+        />
         :exact => <ExactStage trace={trace}/>
       }
     </tabs.Panel>
@@ -70,6 +95,7 @@ view Steps(stage: Stage, on.step: Stage) {
 fn summary(trace: Trace, stage: Stage) -> Text {
   match stage {
     :phrases => "{trace.a.entry.phrases.size} in A, {trace.b.entry.phrases.size} in B"
+    :signatures => "{trace.agreements()} of {trace.settings.banding.scramblings()} agree"
     :exact => "{trace.pair.overlap.percent()}% shared"
   }
 }
