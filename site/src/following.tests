@@ -49,3 +49,21 @@ test "an empty pile has no pair to follow" {
   tab.click("Follow a pair")
   expect tab.texts(css(".empty")) == ["It takes two documents to make a pair. Add documents"]
 }
+
+test "a pair can be walked forward through the stages, and back" {
+  tab = open_tab("/?show=pair&a=2&b=3")
+  expect tab.texts(css("[role=tab] small"))
+    == ["75 in A, 84 in B", "20 of 24 agree", "4 of 8 shared", "89% shared"]
+
+  var visited = List<Text>()
+  for step in [
+    "Next: Signatures", "Next: Buckets", "Next: Exact check", "Back: Buckets", "Back: Signatures",
+    "Back: Phrases",
+  ] {
+    tab.click(step)
+    visited.append(tab.texts(css("[aria-selected=true] b")))
+  }
+
+  expect visited.join(", ")
+    == "2. Signatures, 3. Buckets, 4. Exact check, 3. Buckets, 2. Signatures, 1. Phrases"
+}

@@ -1,6 +1,8 @@
 // Small pieces that several screens draw.
+import ./buckets
 import ./documents { Document }
 import ./report { Outcome, Pair, Report }
+import ./settings { Banding }
 import ./trace { Side, Trace }
 
 pub fn pair_link(report: Report, pair: Pair) -> Href {
@@ -8,6 +10,14 @@ pub fn pair_link(report: Report, pair: Pair) -> Href {
 }
 
 pub fn number_text(number: u32) -> Text { Int(number).with_commas() }
+
+// A chance is only given as 0% or 100% if it's certain.
+pub fn chance_text(share: F64, banding: Banding) -> Text {
+  percent = 100.0 * buckets.chance_of_sharing(share, banding)
+  if percent < 1.0 and share > 0.0 { return "under 1%" }
+  if percent > 99.0 and share < 1.0 { return "over 99%" }
+  "{percent.to_fixed(0)}%"
+}
 
 pub view Verdict(outcome: Outcome) {
   <span class="verdict" data-outcome={outcome}>{outcome.label}</span>

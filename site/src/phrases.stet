@@ -44,6 +44,8 @@ pub fn Overlap.meets(self, threshold: Threshold) -> Bool {
   100 * @shared >= threshold * @total()
 }
 
+pub fn Overlap.share(self) -> F64 { F64(@shared) / F64(@total()) }
+
 // This rounds down, so that a pair which falls just short never seems to have met the threshold.
 pub fn Overlap.percent(self) -> Int {
   require @total() > 0

@@ -1,6 +1,8 @@
 // One pair of documents, with all that the stages show about it.
 import diff
+import ./buckets
 import ./corpus { Entry }
+import ./documents { Document }
 import ./phrases
 import ./report { Pair, Report }
 import ./settings { Settings }
@@ -53,6 +55,15 @@ pub fn Trace.agrees_at(self, index: Size) -> Bool { @a.signature[index] == @b.si
 pub fn Trace.agreements(self) -> Int { signatures.agreements(@a.signature, @b.signature) }
 
 pub fn Trace.has_identical_wording(self) -> Bool { @a.wording() == @b.wording() }
+
+// The documents outside the pair that are in one side's bucket.
+pub fn Trace.neighbors(self, report: Report, side: Side, band: Size) -> List<Document> {
+  size = report.banding.size
+  filled = buckets.fill(report.signatures, band, size)
+  members = filled.get(buckets.band_of(@version(side).signature, band, size))
+    else panic("each document is in a bucket")
+  members.filter(at => at != @pair.first and at != @pair.second).map(at => copy report.document(at))
+}
 
 pub data Passage { text: Text, differs: Bool }
 

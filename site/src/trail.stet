@@ -1,6 +1,7 @@
 // One pair's way through the stages, which can be walked forward and back.
 import icons { Icon }
 import widgets/tabs
+import ./bucket_stage { BucketStage }
 import ./exact_stage { ExactStage }
 import ./parts { Verdict }
 import ./phrase_stage { PhraseStage }
@@ -11,6 +12,7 @@ import ./trace { Trace }
 pub table Stage | label: Str {
   phrases       | "Phrases"
   signatures    | "Signatures"
+  buckets       | "Buckets"
   exact         | "Exact check"
 }
 
@@ -70,6 +72,7 @@ pub view Trail(trace: Trace, edit stage: Stage) {
           on.pick={@wanted_index = value}
           on.locate={show_phrase(value)}
         />
+        :buckets => <BucketStage trace={trace} on.open={show_scrambling(value)}/>
         :exact => <ExactStage trace={trace}/>
       }
     </tabs.Panel>
@@ -96,6 +99,7 @@ fn summary(trace: Trace, stage: Stage) -> Text {
   match stage {
     :phrases => "{trace.a.entry.phrases.size} in A, {trace.b.entry.phrases.size} in B"
     :signatures => "{trace.agreements()} of {trace.settings.banding.scramblings()} agree"
+    :buckets => "{trace.pair.shared_bands.size} of {trace.settings.banding.bands} shared"
     :exact => "{trace.pair.overlap.percent()}% shared"
   }
 }
