@@ -31,7 +31,7 @@
 [data-side="b"] { --ink: light-dark(#a23b96, #e896dd); }
 [data-side="both"] { --ink: light-dark(#66726e, #9aa6a2); }
 
-body { background: var(--desk); }
+html, body { background: var(--desk); }
 
 .desk {
   display: grid;
@@ -72,7 +72,7 @@ main { display: grid; grid-template-columns: minmax(0, 1fr); align-content: star
 section { display: grid; grid-template-columns: minmax(0, 1fr); align-content: start; gap: 0.8rem; }
 h2, h3 { font-family: var(--font-heading); }
 section > h2 { margin: 0; font-size: 1.5rem; line-height: 1.2; }
-.lede { max-width: 46rem; margin: -0.3rem 0 0.2rem; color: var(--muted-foreground); }
+.lede { max-width: 54rem; margin: -0.3rem 0 0.2rem; color: var(--muted-foreground); }
 
 .two-up { display: grid; grid-template-columns: repeat(auto-fit, minmax(min(18rem, 100%), 1fr)); gap: 1rem; }
 

@@ -42,3 +42,13 @@ test "the documents that are too short are listed, and depend on the phrase leng
   tab.type("Words in a phrase", "1")
   expect not tab.is_visible(css(".too-short"))
 }
+
+test "with too few documents to compare, the results ask for more" {
+  tab = open_tab("/?show=documents")
+  tab.type("Paste documents, with a line of --- between them", "One is not enough\n---\nNo")
+  tab.click("Add 2 documents")
+  tab.click("Results")
+  expect scores(tab) == [] and tab.texts(css(".too-short b")) == ["2. No"]
+  tab.click("Add documents")
+  expect tab.is_visible("2 documents in the pile")
+}

@@ -9,6 +9,11 @@ pub fn pair_link(report: Report, pair: Pair) -> Href {
   "/?show=pair&a={report.document(pair.first).id}&b={report.document(pair.second).id}"
 }
 
+pub fn pair_label(report: Report, pair: Pair) -> Text {
+  (first, second) = (report.document(pair.first).id, report.document(pair.second).id)
+  "{pair.outcome.label}: {first} and {second}, {pair.overlap.percent()}%"
+}
+
 pub fn number_text(number: u32) -> Text { Int(number).with_commas() }
 
 // A chance is only given as 0% or 100% if it's certain.

@@ -1,9 +1,18 @@
 // The first screen: how the buckets did on the whole pile.
+import ./board { Board }
 import ./desk
 import ./report { Outcome }
 
 pub view Results() {
-  <Scoreboard/>
+  if desk.pairs.is_empty() {
+    <p class="empty">
+      "It takes two documents that are long enough to compare. "
+      <a href="/?show=documents">"Add documents"</a>
+    </p>
+  } else {
+    <Scoreboard/>
+    <Board/>
+  }
   <TooShort/>
 }
 
@@ -15,7 +24,10 @@ view Scoreboard() {
       "The buckets picked {@leads.with_commas()} of {desk.pairs.size.with_noun("pair", "pairs")} for a closer look"
     </h2>
     <p class="lede">
-      "On a real dump, software checks only those. Here every pair was also counted exactly, to see what the shortcut got wrong."
+      "A big dump has too many pairs to compare, so software takes a shortcut. It cuts each "
+      "document into phrases, boils those down to a short signature, and only compares documents "
+      "whose signatures land in the same bucket. Here every pair was also counted exactly, to see "
+      "what the shortcut got wrong."
     </p>
     <div class="scores">
       <Score outcome={:found} meaning="Shared a bucket, and met your threshold."/>

@@ -1,0 +1,98 @@
+// The linked documents, with a thread between the two of each pair.
+import ./clusters { Cluster, clusters_of }
+import ./desk
+import ./parts { pair_link }
+import ./report { Outcome, Pair }
+
+// These are in pixels.
+const row_height = 50
+const reach_per_row = 42
+const margin = 8
+
+// In a larger cluster the threads are squeezed together, and have no room for labels.
+const most_rows_spanned = 3
+
+pub view Board() {
+  live clusters = clusters_of(desk.findings.size(), desk.pairs)
+  live unlinked = desk.findings.size() - @clusters.sum(cluster => cluster.members.size)
+
+  <section class="board">
+    <h2>"What was paired with what"</h2>
+    <p class="lede">
+      "Each thread is a pair, with the share of phrases that the two have in common. Click one to follow it."
+    </p>
+    <Key/>
+    <div class="clusters">
+      for cluster in @clusters key cluster.members[0] { <ClusterCard cluster={cluster}/> }
+    </div>
+    if @unlinked > 0 {
+      <p class="muted unlinked">
+        "{@unlinked.with_noun("document was", "documents were")} paired with nothing."
+      </p>
+    }
+  </section>
+}
+
+view Key() {
+  <ul class="legend">
+    for outcome in Outcome.all if outcome != :passed_over {
+      <li data-outcome={outcome}>
+        <svg width="34" height="8" aria-hidden="true"><path class="thread" d="M2 4H32"/></svg>
+        {outcome.label}
+      </li>
+    }
+  </ul>
+}
+
+view ClusterCard(cluster: Cluster) {
+  live widest = cluster.members.size - 1
+  live width = min(@widest, most_rows_spanned) * reach_per_row + margin
+
+  <div class="cluster">
+    // The origin is at the top of the right edge, where the threads meet the documents.
+    <svg
+      width={@width}
+      height={cluster.members.size * row_height}
+      viewBox="{-@width} 0 {@width} {cluster.members.size * row_height}"
+    >
+      for link in cluster.links key (link.first, link.second) {
+        <Thread
+          pair={link}
+          from={cluster.row_of(link.first)}
+          to={cluster.row_of(link.second)}
+          widest={@widest}
+        />
+      }
+    </svg>
+    <ul>
+      for member in cluster.members {
+        name = desk.findings.document(member).name()
+        <li style.height="{row_height}px"><div title={name}><span>{name}</span></div></li>
+      }
+    </ul>
+  </div>
+}
+
+// Half an ellipse, which reaches further out the more rows it spans.
+view Thread(pair: Pair, from: Size, to: Size, widest: Int) {
+  live reach = 28
+    + (to - from - 1) * reach_per_row * (most_rows_spanned - 1)
+      / (max(widest, most_rows_spanned) - 1)
+  live top = from * row_height + row_height / 2
+  live radius = (to - from) * row_height / 2
+
+  // Without the group around it, the link would be an HTML one, which an SVG doesn't draw.
+  <g>
+    <a
+      href={pair_link(desk.findings, pair)}
+      data-outcome={pair.outcome}
+      aria-label={parts.pair_label(desk.findings, pair)}
+    >
+      <path class="thread" d="M0 {@top}a{@reach} {@radius} 0 0 0 0 {2 * @radius}"/>
+      if widest <= most_rows_spanned {
+        <rect x={-@reach - 20} y={@top + @radius - 11} width="40" height="22" rx="11"/>
+        <text x={-@reach} y={@top + @radius}>"{pair.overlap.percent()}%"</text>
+      }
+    </a>
+  </g>
+}
