@@ -6,7 +6,7 @@ import ./following { Following }
 import ./parts
 import ./results { Results }
 import ./shelf { Shelf }
-import ./trail { Stage }
+import ./trace { Stage }
 
 table Screen | label: Str {
   results    | "Results"

@@ -1,8 +1,8 @@
 // The screen on which one pair is chosen, and followed through the stages.
 import ./desk
 import ./parts { Letter }
-import ./trace { Side, Trace }
-import ./trail { Stage, Trail }
+import ./trace { Side, Stage, Trace }
+import ./trail { Trail }
 
 // `a` and `b` are the numbers of two documents, which may not be in the pile any more.
 pub view Following(edit a: Int, edit b: Int, edit stage: Stage) {

@@ -3,10 +3,11 @@ import ./buckets
 import ./documents { Document }
 import ./report { Outcome, Pair, Report }
 import ./settings { Banding }
-import ./trace { Side, Trace }
+import ./trace { Side, Stage, Trace }
 
-pub fn pair_link(report: Report, pair: Pair) -> Href {
-  "/?show=pair&a={report.document(pair.first).id}&b={report.document(pair.second).id}"
+pub fn pair_link(report: Report, pair: Pair, stage: Stage = :phrases) -> Href {
+  (first, second) = (report.document(pair.first).id, report.document(pair.second).id)
+  "/?show=pair&a={first}&b={second}&stage={stage.name}"
 }
 
 pub fn pair_label(report: Report, pair: Pair) -> Text {

@@ -1,6 +1,7 @@
 // The first screen: how the buckets did on the whole pile.
 import ./board { Board }
 import ./desk
+import ./losses { Losses }
 import ./report { Outcome }
 
 pub view Results() {
@@ -12,6 +13,7 @@ pub view Results() {
   } else {
     <Scoreboard/>
     <Board/>
+    <Losses/>
   }
   <TooShort/>
 }

@@ -9,6 +9,13 @@ import ./settings { Settings }
 import ./signatures { Signature }
 import ./words { Word }
 
+pub table Stage | label: Str {
+  phrases       | "Phrases"
+  signatures    | "Signatures"
+  buckets       | "Buckets"
+  exact         | "Exact check"
+}
+
 pub table Side | letter: Str {
   a            | "A"
   b            | "B"

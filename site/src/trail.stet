@@ -7,14 +7,7 @@ import ./parts { Verdict }
 import ./phrase_stage { PhraseStage }
 import ./signature_stage { SignatureStage }
 import ./spots { Spot }
-import ./trace { Trace }
-
-pub table Stage | label: Str {
-  phrases       | "Phrases"
-  signatures    | "Signatures"
-  buckets       | "Buckets"
-  exact         | "Exact check"
-}
+import ./trace { Stage, Trace }
 
 pub view Trail(trace: Trace, edit stage: Stage) {
   // A change of settings can leave these out of range, so the stages get the nearest that fits.

@@ -1,0 +1,45 @@
+// Lists what thinning would set aside, since a near duplicate may hold the one change that matters.
+import ./desk
+import ./parts { pair_link }
+import ./thinning
+import ./words { wording }
+
+pub view Losses() {
+  live stand_ins = thinning.stand_ins(desk.findings)
+  live count = @stand_ins.count(stand_in => stand_in is not none)
+
+  <section class="losses">
+    <h2>"Thinning would set aside {@count} of {desk.pile.documents.size} documents"</h2>
+    <p class="lede">
+      "A document goes if it was found to be a near duplicate of an earlier one that stays. Check "
+      "what's different first, since one changed figure can be the story."
+    </p>
+    if @count > 0 {
+      <ul class="panel" tabindex="0">
+        for at, stand_in in @stand_ins key at {
+          if stand_in is some(kept) { <Loss kept={kept} lost={at}/> }
+        }
+      </ul>
+    }
+  </section>
+}
+
+view Loss(kept: Size, lost: Size) {
+  live staying = desk.findings.document(kept)
+  live going = desk.findings.document(lost)
+  live is_identical = wording(@staying.text) == wording(@going.text)
+
+  <li>
+    <div><b>{@going.name()}</b> <small>"keeping {@staying.name()}"</small></div>
+    if @is_identical {
+      <span class="muted">"Same wording"</span>
+    } else {
+      <a
+        href={pair_link(desk.findings, desk.findings.pair(kept, lost), stage: :exact)}
+        aria-label="What's different in {@going.name()}"
+      >
+        "What's different"
+      </a>
+    }
+  </li>
+}

@@ -1,0 +1,9 @@
+import ./helpers { report_of }
+import ./settings { Banding, Settings }
+
+test "a chain of small edits doesn't set aside a document that's far from the one kept" {
+  // Each of the first three shares 60% with the next, but the first and third share only 33%.
+  texts: List<Text> = ["a b c d", "b c d e", "c d e f", "A B C D", "x y z"]
+  report = report_of(texts, Settings { phrase_length: 1, banding: Banding { bands: 24, size: 1 } })
+  expect stand_ins(report) == [none, 0, none, 0, none]
+}
