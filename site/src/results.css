@@ -14,6 +14,8 @@
 .score b { margin-right: 0.2rem; font-size: 2.6rem; line-height: 1.1; }
 .score p { margin: 0; font-size: 0.9rem; }
 
+.beside { grid-template-columns: repeat(auto-fit, minmax(min(26rem, 100%), 1fr)); gap: 2.4rem 1.5rem; }
+
 .too-short ul { display: flex; flex-wrap: wrap; gap: 1rem; margin: 0; padding: 0; list-style: none; }
 
 .too-short li {

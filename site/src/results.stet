@@ -2,6 +2,7 @@
 import ./board { Board }
 import ./desk
 import ./losses { Losses }
+import ./odds { Odds }
 import ./report { Outcome }
 
 pub view Results() {
@@ -13,7 +14,7 @@ pub view Results() {
   } else {
     <Scoreboard/>
     <Board/>
-    <Losses/>
+    <div class="two-up beside"><Losses/><Odds/></div>
   }
   <TooShort/>
 }
