@@ -3,6 +3,7 @@ import ./board { Board }
 import ./desk
 import ./losses { Losses }
 import ./odds { Odds }
+import ./pair_table { PairTable }
 import ./report { Outcome }
 
 pub view Results() {
@@ -17,6 +18,7 @@ pub view Results() {
     <div class="two-up beside"><Losses/><Odds/></div>
   }
   <TooShort/>
+  if not desk.pairs.is_empty() { <PairTable/> }
 }
 
 view Scoreboard() {

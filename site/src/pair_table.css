@@ -1,0 +1,2 @@
+.panel { --background: var(--sheet); }
+.panel :global(.verdict) { font-size: 0.82rem; }

@@ -1,0 +1,106 @@
+// Every pair, to search, sort or download.
+import browser
+import csv
+import fields
+import icons { Icon }
+import extra/data_table { DataTable, FilterOption, Query, column }
+import ./desk
+import ./parts { Verdict, pair_link }
+import ./report { Outcome, Pair }
+
+data Row {
+  // The pair's place in `desk.pairs`.
+  place: Size,
+  first: Text,
+  second: Text,
+  shared: Int,
+  total: Int,
+  percent: Int,
+  buckets: Int,
+  outcome: Outcome,
+}
+
+Row is fields.Fields
+
+fn Row.of(place: Size, pair: Pair) -> Row {
+  Row {
+    place,
+    first: desk.findings.document(pair.first).name(),
+    second: desk.findings.document(pair.second).name(),
+    shared: pair.overlap.shared,
+    total: pair.overlap.total(),
+    percent: pair.overlap.percent(),
+    buckets: pair.shared_bands.size,
+    outcome: pair.outcome,
+  }
+}
+
+// This is outside the view, so that a search is still there after she has followed one of its
+// pairs.
+var query = Query { page_size: 10 }
+
+pub view PairTable() {
+  live rows = List.filled_by(desk.pairs.size, place => Row.of(place, desk.pairs[place]))
+  live outcomes =
+    Outcome.all.map(outcome => FilterOption { value: outcome.name, label: outcome.label })
+  live columns = [
+    column("first", "Document A", cell_class: "wrap"),
+    column("second", "Document B", cell_class: "wrap"),
+    column("shared", "Shared phrases", searchable: false),
+    column("percent", "Share", searchable: false),
+    column("buckets", "Buckets", searchable: false),
+    column("outcome", "Outcome", options: @outcomes),
+  ]
+  live table = data_table.table(
+    @rows,
+    row => "{row.place}",
+    @columns,
+    @query,
+    default_sort: "-percent",
+    on.query: @query = value,
+  )
+
+  <section class="pair-table">
+    <h2>"Every pair"</h2>
+    <div class="panel">
+      <DataTable table={@table} label="Pairs">
+        view cell(row, field) {
+          match field {
+            "first" => if desk.pairs.get(row.place) is some(pair) {
+              <a class="row-link" href={pair_link(desk.findings, pair)}>{row.first}</a>
+            }
+            "shared" => "{row.shared} of {row.total}"
+            "percent" => "{row.percent}%"
+            "outcome" => <Verdict outcome={row.outcome}/>
+            else => "{@table.cell_text(row, field)}"
+          }
+        }
+        view buttons() {
+          <button on.click={download(@table.matching_rows())}>
+            <Icon name={icons.download}/>"Download as CSV"
+          </button>
+        }
+      </DataTable>
+    </div>
+  </section>
+}
+
+fn download(rows: [Row]) {
+  var writer = csv.Writer.for_people(',')
+  writer.write_row([
+    "Document A", "Document B", "Shared phrases", "All phrases", "Percent shared", "Buckets",
+    "Outcome",
+  ])
+  for row in rows {
+    for name in [row.first, row.second] { writer.write_cell(name) }
+    for figure in [row.shared, row.total, row.percent, row.buckets] {
+      writer.write_cell("{figure}")
+    }
+
+    writer.write_cell(row.outcome.label)
+    writer.end_row()
+  }
+
+  // Without the mark at the start, Excel misreads accented letters.
+  Files.download(File(["\u{feff}{writer.take_text()}"], "pairs.csv"))
+}
