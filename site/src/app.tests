@@ -1,5 +1,5 @@
 // The figures for the made-up memos were worked out by a separate program, written in Python.
-import test_tabs { BrowserTab, css, open_tab }
+import test_tabs { BrowserTab, css, open_tab, role }
 
 with test_tabs
 
@@ -51,4 +51,62 @@ test "with too few documents to compare, the results ask for more" {
   expect scores(tab) == [] and tab.texts(css(".too-short b")) == ["2. No"]
   tab.click("Add documents")
   expect tab.is_visible("2 documents in the pile")
+}
+
+test "a pair opens at the top of the page, however far down its link was" {
+  tab = open_tab("/")
+  tab.click(role(:link, "4. Water test results"))
+  expect tab.bounding_box("Document A").y > 0.0
+}
+
+test "an address that makes no sense still shows a page" {
+  tab = open_tab("/?show=nonsense&a=x&stage=9")
+  expect tab.is_visible("What was paired with what")
+}
+
+test "every screen keeps up when longer phrases leave fewer documents to compare" {
+  set_time_limit(120s)
+  (screen, stage) =
+    each(("results", "phrases"), ("pair", "phrases"), ("pair", "signatures"), ("pair", "buckets"))
+  tab = open_tab("/?show=documents")
+  tab.paste(
+    "Paste documents, with a line of --- between them",
+    "a b c\n---\na b c\n---\nd e f g h\n---\nd e f g h",
+  )
+  tab.click("Add 4 documents")
+  tab.visit("/?a=3&b=4&show={screen}&stage={stage}")
+  for length in ["5", "6", "1"] { tab.type("Words in a phrase", length) }
+  for bands in ["24", "1"] { tab.type("Bands", bands) }
+  expect tab.texts(css(".verdict")).first() == "Near duplicate"
+}
+
+test "documents can still be compared when the browser has no room to save them" {
+  tab = open_tab("/?show=documents")
+  tab.set_storage_full(true)
+  tab.paste("Paste documents, with a line of --- between them", "a b c\n---\na b c")
+  tab.click("Add 2 documents")
+  tab.click("Results")
+  expect scores(tab) == ["1 Near duplicate", "0 Missed pairs", "0 False leads"]
+}
+
+test "no screen is wider than a phone" {
+  set_time_limit(120s)
+  tab = open_tab("/?show=pair&a=1&b=3")
+  tab.type("Words in a phrase", "8")
+  tab.type("Numbers in a band", "8")
+  tab.resize(360, 740)
+  for step in [
+    "Next: Signatures", "Next: Buckets", "Next: Exact check", "Results", "Documents",
+    "Follow a pair",
+  ] {
+    tab.click(step)
+    expect not tab.overflows_horizontally(css("html"))
+  }
+}
+
+test "nothing that's clicked or typed at random breaks the page" {
+  set_time_limit(120s)
+  tab = open_tab("/")
+  tab.click(each("Results", "Follow a pair", "Documents"))
+  tab.run_random_steps(40)
 }
