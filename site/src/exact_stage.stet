@@ -43,16 +43,10 @@ view Differences(trace: Trace) {
   var shows_every_mark = false
 
   <header class="row">
-    <h3>
-      if trace.has_identical_wording() {
-        "The wording is identical"
-      } else {
-        "Where the wording differs"
-      }
-    </h3>
+    <h3>{heading(trace)}</h3>
     <label class="end">
       <input type="checkbox" role="switch" checked={edit @shows_every_mark}/>
-      "Compare capitals and punctuation too"
+      "Compare every character"
     </label>
   </header>
   if @shows_every_mark {
@@ -69,6 +63,15 @@ view Differences(trace: Trace) {
       for side in Side.all { <Highlighted trace={trace} side={side}/> }
     </div>
   }
+}
+
+fn heading(trace: Trace) -> Str {
+  if trace.a.entry.document.text == trace.b.entry.document.text { return "These are exact copies" }
+  if trace.has_identical_wording() {
+    return "Only capitals, spacing, punctuation or symbols differ"
+  }
+
+  "Where the wording differs"
 }
 
 view Highlighted(trace: Trace, side: Side) {

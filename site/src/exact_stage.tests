@@ -21,9 +21,10 @@ test "the differing passages are highlighted in the document that has them" {
   expect tab.texts(css("[data-side=b] mark")) == ["ordinary wear", "some", "watched"]
 }
 
-test "identical wording has no highlights, until capitals and punctuation are compared" {
+test "identical wording has no highlights, until every character is compared" {
   tab = open_tab("/?show=pair&a=8&b=9&stage=exact")
-  expect tab.is_visible("The wording is identical") and tab.count(css("mark, ins")) == 0
-  tab.click("Compare capitals and punctuation too")
+  expect tab.is_visible("Only capitals, spacing, punctuation or symbols differ")
+    and tab.count(css("mark, ins")) == 0
+  tab.click("Compare every character")
   expect tab.texts(css("ins")).join(" ").contains("SAFETY")
 }

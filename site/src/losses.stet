@@ -2,7 +2,6 @@
 import ./desk
 import ./parts { pair_link }
 import ./thinning
-import ./words { wording }
 
 pub view Losses() {
   live stand_ins = thinning.stand_ins(desk.findings)
@@ -27,12 +26,12 @@ pub view Losses() {
 view Loss(kept: Size, lost: Size) {
   live staying = desk.findings.document(kept)
   live going = desk.findings.document(lost)
-  live is_identical = wording(@staying.text) == wording(@going.text)
 
   <li>
     <div><b>{@going.name()}</b> <small>"keeping {@staying.name()}"</small></div>
-    if @is_identical {
-      <span class="muted">"Same wording"</span>
+    // Identical wording isn't enough, since it leaves out the difference between $5 and -€5.
+    if @staying.text == @going.text {
+      <span class="muted">"Exact copy"</span>
     } else {
       <a
         href={pair_link(desk.findings, desk.findings.pair(kept, lost), stage: :exact)}
