@@ -11,13 +11,16 @@
 }
 
 h2 { margin: 0 0 0.8rem; font-size: 1.15rem; }
-.knobs { display: grid; gap: 1rem; }
+.knobs { display: grid; gap: 0.8rem; }
 .dial { gap: 0.15rem; }
 .dial span { display: flex; justify-content: space-between; align-items: baseline; }
 .dial b { font: 700 1.15rem var(--font-heading); }
 .dial input { width: 100%; }
 .luck { display: grid; gap: 0.4rem; padding-top: 1rem; border-top: 1px solid var(--border); }
 .luck small { color: var(--muted-foreground); }
+.running { margin: 0; padding: 0.8rem 0 0; border-top: 1px solid var(--border); list-style: none; }
+.running li { display: flex; justify-content: space-between; margin: 0; color: var(--tone); }
+
 .link { justify-self: start; }
 .fold { display: none; }
 

@@ -1,6 +1,7 @@
 // The settings, which stay beside every screen.
 import icons { Icon }
 import ./desk
+import ./report { Outcome }
 import ./settings { Banding, Settings }
 
 pub view Dials() {
@@ -57,9 +58,10 @@ pub view Dials() {
       <div class="luck">
         <button on.click={scramble_again()}><Icon name={icons.dices}/>"Scramble again"</button>
         <small>
-          "Draw {@chosen.draw}, of {banding_text(@banding)}. Another draw shows how much was luck."
+          "This is draw {@chosen.draw}. Another shows how much was luck."
         </small>
       </div>
+      <Running/>
       <button class="link" disabled={@chosen == Settings {}} on.click={desk.choose(Settings {})}>
         "Reset the settings"
       </button>
@@ -67,8 +69,13 @@ pub view Dials() {
   </aside>
 }
 
-fn banding_text(banding: Banding) -> Text {
-  banding.scramblings().with_noun("scrambling", "scramblings")
+// The whole pile's scores, so that tuning for one pair doesn't quietly lose others.
+view Running() {
+  <ul class="running" aria-label="Scores for the whole pile">
+    for outcome in Outcome.all if outcome != :passed_over {
+      <li data-outcome={outcome}>{outcome.plural} " " <b>{desk.count(outcome).with_commas()}</b></li>
+    }
+  </ul>
 }
 
 view Dial(label: Str, reading: Str, hint: Str, setting: Int, most: Int, on.turn: Int) {

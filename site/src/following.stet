@@ -1,5 +1,7 @@
 // The screen on which one pair is chosen, and followed through the stages.
+import icons { Icon }
 import ./desk
+import ./editor { Editor }
 import ./parts { Letter }
 import ./trace { Side, Stage, Trace }
 import ./trail { Trail }
@@ -34,11 +36,26 @@ pub view Following(edit a: Int, edit b: Int, edit stage: Stage) {
 }
 
 view Picker(side: Side, edit id: Int) {
-  <label class="picker">
+  var is_editing = false
+
+  <div class="picker">
     <Letter side={side}/>
     <select aria-label="Document {side.letter}" value={edit @id}>
       if desk.pile.find(@id) is none { <option value={@id}>"Choose a document"</option> }
       for document in desk.pile.documents { <option value={document.id}>{document.name()}</option> }
     </select>
-  </label>
+    if desk.pile.find(@id) is some(document) {
+      <button
+        class="ghost icon"
+        aria-label="Edit {side.letter}"
+        title="Edit this document"
+        on.click={@is_editing = true}
+      >
+        <Icon name={icons.pencil}/>
+      </button>
+      if @is_editing {
+        <Editor document={document} key={document.id} on.close={@is_editing = false}/>
+      }
+    }
+  </div>
 }

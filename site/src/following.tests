@@ -67,3 +67,16 @@ test "a pair can be walked forward through the stages, and back" {
   expect visited.join(", ")
     == "2. Signatures, 3. Buckets, 4. Exact check, 3. Buckets, 2. Signatures, 1. Phrases"
 }
+
+test "a document can be edited in the middle of following it, and the pile's scores keep up" {
+  tab = open_tab("/?show=pair&a=4&b=5&stage=signatures")
+  expect tab.texts(css(".running li")) == ["Near duplicates 8", "Missed pairs 2", "False leads 1"]
+  tab.click("Edit A")
+  original = tab.value("Text")
+  tab.click("Cancel")
+  tab.click("Edit B")
+  tab.type("Text", original)
+  tab.click("Save")
+  expect tab.texts(css(".estimate b")) == ["The signatures agree in 24 of 24 places (100%)."]
+  expect tab.texts(css(".running b")) == ["9", "1", "1"]
+}
