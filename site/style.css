@@ -96,6 +96,9 @@ section > h2 { margin: 0; font-size: 1.5rem; line-height: 1.2; }
 .legend li { display: flex; align-items: center; gap: 0.4rem; margin: 0; }
 .legend [data-side]::before { content: ""; width: 0.75em; height: 0.75em; border-radius: 2px; background: var(--ink); }
 
+/* In their usual corner, toasts would cover the button for the next stage. */
+.toasts { --toasts-inset: auto auto 1rem 1rem; }
+
 @media (max-width: 56rem) {
   .desk { grid-template-columns: minmax(0, 1fr); gap: 1rem; padding: 1rem 0.9rem 3rem; }
 }

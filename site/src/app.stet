@@ -40,7 +40,8 @@ view Masthead(current: Screen, a: Int, b: Int) {
     <hgroup>
       <h1>"Spotting Nearly Identical Documents"</h1>
       <p>
-        "Before software thins out your document dump, see why it pairs two versions, or misses them."
+        "Before software thins out your document dump, see why it pairs two versions, "
+        "or misses them."
       </p>
     </hgroup>
     <nav>

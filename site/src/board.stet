@@ -19,7 +19,8 @@ pub view Board() {
   <section class="board">
     <h2>"What was paired with what"</h2>
     <p class="lede">
-      "Each thread is a pair, with the share of phrases that the two have in common. Click one to follow it."
+      "Each thread is a pair, with the share of phrases that the two have in common. Click one to "
+      "follow it."
     </p>
     <Key/>
     <div class="clusters">

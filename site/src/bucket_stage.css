@@ -29,7 +29,7 @@
   gap: 0.3rem;
   padding: 0.2rem 0.3rem;
   border-radius: 4px;
-  font: 0.75rem/1.4 var(--font-typed);
+  font: 0.72rem/1.5 var(--font-typed);
   text-align: center;
 }
 

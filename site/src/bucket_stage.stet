@@ -11,7 +11,9 @@ pub view BucketStage(trace: Trace, on.open: Size) {
   live banding = trace.settings.banding
 
   <p class="lede">
-    "Each signature is split into {describe(@banding)}, and each band's numbers are the label on a bucket. Documents that meet in any bucket get a closer look. The rest are never compared, which is what makes this fast."
+    "Each signature is split into {describe(@banding)}, and each band's numbers are the label on a "
+    "bucket. Documents that meet in any bucket get a closer look. The rest are never compared, "
+    "which is what makes this fast."
   </p>
   <ol class="bands">
     for band in 0..@banding.bands {
@@ -19,7 +21,8 @@ pub view BucketStage(trace: Trace, on.open: Size) {
     }
   </ol>
   <p class="muted">
-    "A's numbers are on the left and B's on the right. Click a row to see where they came from. Other documents in a bucket are shown by number."
+    "A's numbers are on the left and B's on the right. Click a row to see where they came from. "
+    "Other documents in a bucket are shown by number."
   </p>
   <Luck trace={trace}/>
 }
@@ -82,7 +85,8 @@ view Luck(trace: Trace) {
   <div class="panel luck">
     <h3>"Was it luck?"</h3>
     <p>
-      "With these bands, a pair that shares {trace.pair.overlap.percent()}% of its phrases meets in a bucket "
+      "With these bands, a pair that shares {trace.pair.overlap.percent()}% of its phrases meets "
+      "in a bucket "
       <b>{@chance}</b> " of the time."
     </p>
     if @is_mistake

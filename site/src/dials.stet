@@ -57,9 +57,7 @@ pub view Dials() {
       />
       <div class="luck">
         <button on.click={scramble_again()}><Icon name={icons.dices}/>"Scramble again"</button>
-        <small>
-          "This is draw {@chosen.draw}. Another shows how much was luck."
-        </small>
+        <small>"This is draw {@chosen.draw}. Another shows how much was luck."</small>
       </div>
       <Running/>
       <button class="link" disabled={@chosen == Settings {}} on.click={desk.choose(Settings {})}>
@@ -73,7 +71,9 @@ pub view Dials() {
 view Running() {
   <ul class="running" aria-label="Scores for the whole pile">
     for outcome in Outcome.all if outcome != :passed_over {
-      <li data-outcome={outcome}>{outcome.plural} " " <b>{desk.count(outcome).with_commas()}</b></li>
+      <li data-outcome={outcome}>
+        {outcome.plural} " " <b>{desk.count(outcome).with_commas()}</b>
+      </li>
     }
   </ul>
 }

@@ -8,7 +8,8 @@ import ./trace { Side, Trace }
 
 pub view ExactStage(trace: Trace) {
   <p class="lede">
-    "Now there's no guessing: every phrase is looked up in the other document. Only this count can make a pair near duplicates."
+    "Now there's no guessing: every phrase is looked up in the other document. Only this count can "
+    "make a pair near duplicates."
   </p>
   <Tally overlap={trace.pair.overlap} threshold={trace.settings.threshold}/>
   <Differences trace={trace}/>
@@ -20,7 +21,8 @@ view Tally(overlap: Overlap, threshold: Threshold) {
   <figure class="tally panel">
     <figcaption>
       <b>
-        "{overlap.shared} of {overlap.total().with_noun("phrase", "phrases")} shared ({overlap.percent()}%)."
+        "{overlap.shared} of {overlap.total().with_noun("phrase", "phrases")} shared "
+        "({overlap.percent()}%)."
       </b>
       " Your threshold of {threshold}% takes {@needed}, so the pair "
       if overlap.meets(threshold) { "meets it." } else { "is {@needed - overlap.shared} short." }

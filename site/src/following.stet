@@ -28,7 +28,8 @@ pub view Following(edit a: Int, edit b: Int, edit stage: Stage) {
     } else {
       for document in @corpus.too_short if document.id == @a or document.id == @b {
         <p class="alert warning">
-          "“{document.title}” is too short to compare, since a phrase takes {@corpus.length.with_noun("word", "words")}."
+          "“{document.title}” is too short to compare, since a phrase takes "
+          "{@corpus.length.with_noun("word", "words")}."
         </p>
       }
     }

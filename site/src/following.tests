@@ -38,8 +38,7 @@ test "a pair that can't be followed says why" {
     ("a=3&b=23", "“Sticky note” is too short to compare, since a phrase takes 3 words."),
   )
 
-  tab = open_tab("/")
-  tab.visit("/?show=pair&{query}")
+  tab = open_tab("/?show=pair&{query}")
   expect tab.is_visible(message) and finding(tab) == ""
 }
 

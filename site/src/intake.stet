@@ -22,7 +22,7 @@ pub view Intake() {
   <section class="intake">
     <h2>"Add your own samples"</h2>
     <p class="lede">
-      "Nothing is uploaded. Your documents stay in this tab, and aren't kept after it's closed."
+      "Nothing is uploaded. Your documents stay in this browser, and only this tab can see them."
     </p>
     <uploads.DropZone on.files={add_files(value)}>
       <form on.submit={submit()}>

@@ -1,5 +1,5 @@
 svg { width: 100%; max-width: 36rem; margin-inline: auto; overflow: visible; }
-text { fill: var(--muted-foreground); font-size: 12px; }
+text { fill: var(--muted-foreground); font-size: 13px; }
 polygon { fill: var(--tone); opacity: 0.2; }
 polyline { fill: none; stroke: var(--foreground); stroke-width: 2; }
 circle { fill: var(--tone); stroke: var(--sheet); }

@@ -18,7 +18,8 @@ pub view Odds() {
     <p class="lede">
       "A pair that's right at your threshold is caught "
       <b>{chance_text(F64(@threshold) / 100.0, @banding)}</b>
-      " of the time. More bands mean fewer misses, and more numbers in a band mean fewer false leads."
+      " of the time. More bands mean fewer misses, and more numbers in a band mean fewer false "
+      "leads."
     </p>
     <figure class="panel">
       <svg
@@ -41,8 +42,8 @@ pub view Odds() {
         <Dots/>
       </svg>
       <figcaption class="muted">
-        "Dots are your pairs: along the top if they met, and along the bottom if they didn't. The red "
-        "area is the risk of a miss, and the amber area the risk of a false lead."
+        "Dots are your pairs: along the top if they met, and along the bottom if they didn't. The "
+        "red area is the risk of a miss, and the amber area the risk of a false lead."
       </figcaption>
     </figure>
   </section>

@@ -10,7 +10,10 @@ const steps_shown = 5
 
 pub view PhraseStage(trace: Trace, spot: Spot, on.move: Spot, on.open: Size) {
   <p class="lede">
-    "Each document is cut into overlapping phrases of {trace.settings.phrase_length.with_noun("word", "words")}, and each phrase gets a number. Capitals and punctuation are ignored, so the same words always get the same number."
+    "Each document is cut into overlapping phrases of "
+    "{trace.settings.phrase_length.with_noun("word", "words")}, and each phrase gets a number. "
+    "Capitals and punctuation are ignored, so the same words always get the same number. A phrase "
+    "that's repeated counts once."
   </p>
   <div class="panel">
     <Staircase trace={trace} spot={spot} on.move={on.move(value)}/>
@@ -22,7 +25,8 @@ pub view PhraseStage(trace: Trace, spot: Spot, on.move: Spot, on.open: Size) {
     }
   </div>
   <p class="muted">
-    "The yellower a word, the more of its phrases the other document lacks. Click any word to see the phrase that starts there."
+    "The yellower a word, the more of its phrases the other document lacks. Click any word to see "
+    "the phrase that starts there."
   </p>
 }
 
@@ -115,7 +119,9 @@ view HeatedText(trace: Trace, side: Side, spot: Spot, on.move: Spot) {
   <Sheet side={side} document={@version.entry.document}>
     {@version.entry.document.text[..@version.words[0].start]}
     for at, tile in @tiles key at {
+      // The slider does the same for the keyboard, without a tab stop at every word.
       <span
+        role="presentation"
         class="word"
         class.framed={@start is some(start) and start <= at < start + @version.entry.length}
         style.--heat="{tile.heat}%"

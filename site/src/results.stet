@@ -26,7 +26,8 @@ view Scoreboard() {
 
   <section class="scoreboard">
     <h2>
-      "The buckets picked {@leads.with_commas()} of {desk.pairs.size.with_noun("pair", "pairs")} for a closer look"
+      "The buckets picked {@leads.with_commas()} of {desk.pairs.size.with_noun("pair", "pairs")} "
+      "for a closer look"
     </h2>
     <p class="lede">
       "A big dump has too many pairs to compare, so software takes a shortcut. It cuts each "
@@ -60,7 +61,8 @@ view TooShort() {
     <section class="too-short">
       <h2>"Too short to compare"</h2>
       <p class="lede">
-        "A phrase takes {desk.chosen.phrase_length.with_noun("word", "words")}, so these have no phrases, no signature and no bucket."
+        "A phrase takes {desk.chosen.phrase_length.with_noun("word", "words")}, so these have no "
+        "phrases, no signature and no bucket."
       </p>
       <ul>
         for document in @too_short {

@@ -43,7 +43,7 @@
 
 .lane [data-side="both"]:not(.kept) { opacity: 0.5; }
 .lane .kept { top: 0; bottom: 0; z-index: 1; width: 6px; margin-left: -3px; border-radius: 3px; box-shadow: 0 0 0 3px var(--marker); }
-.ends { display: flex; justify-content: space-between; margin-left: 2.3rem; color: var(--muted-foreground); }
+.ends { display: flex; justify-content: space-between; gap: 1rem; margin-left: 2.3rem; text-align: center; color: var(--muted-foreground); }
 
 .leaders h4 { display: flex; align-items: center; gap: 0.5rem; margin: 0 0 0.4rem; }
 .leaders ol { margin: 0; padding: 0; list-style: none; }

@@ -10,7 +10,9 @@ const ticks_shown = 250
 // `index` is the scrambling that's being looked at.
 pub view SignatureStage(trace: Trace, index: Size, on.pick: Size, on.locate: Spot) {
   <p class="lede">
-    "A scrambling gives every phrase a new number, and each document keeps only its smallest. Two documents keep the same one about as often as they share phrases. A document's signature is what it keeps under each scrambling."
+    "A scrambling gives every phrase a new number, and each document keeps only its smallest. The "
+    "more phrases two documents share, the more often they keep the same number. The list of "
+    "numbers that a document keeps, one for each scrambling, is its signature."
   </p>
   <Strip trace={trace} index={index} on.pick={on.pick(value)}/>
   <Contest trace={trace} index={index} on.locate={on.locate(value)}/>
@@ -23,9 +25,11 @@ view Strip(trace: Trace, index: Size, on.pick: Size) {
   <div class="panel">
     <p class="estimate">
       <b>
-        "The signatures agree in {trace.agreements()} of {@count.with_noun("place", "places")} ({100 * trace.agreements() / @count}%)."
+        "The signatures agree in {trace.agreements()} of {@count.with_noun("place", "places")} "
+        "({100 * trace.agreements() / @count}%)."
       </b>
-      " The true share of phrases is {trace.pair.overlap.percent()}%. Pick a scrambling to look inside it."
+      " The true share of phrases is {trace.pair.overlap.percent()}%. Pick a scrambling to look "
+      "inside it."
     </p>
     <div class="strip">
       for band in 0..@banding.bands {
