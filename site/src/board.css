@@ -5,7 +5,7 @@
   margin-bottom: 0.8rem;
   padding: 0.5rem 0.8rem 0.5rem 0.6rem;
   border-radius: 10px;
-  background: color-mix(in srgb, var(--foreground) 6%, var(--desk));
+  background: light-dark(#e9e4d8, #0d0c0b);
   break-inside: avoid;
 }
 
@@ -36,6 +36,10 @@
 .thread { fill: none; stroke: var(--tone); stroke-width: 2.5; stroke-linecap: round; }
 [data-outcome="missed"] .thread { stroke-dasharray: 6 6; }
 [data-outcome="false_lead"] .thread { stroke-dasharray: 0.1 5; stroke-width: 3; }
+
+.crowded { column-span: all; }
+.crowded svg { width: 55%; }
+.crowded .thread { stroke-width: 1.75; vector-effect: non-scaling-stroke; }
 
 a { text-decoration: none; }
 a:is(:hover, :focus-visible) .thread { stroke-width: 5; }

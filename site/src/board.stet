@@ -9,18 +9,19 @@ const row_height = 50
 const reach_per_row = 42
 const margin = 8
 
-// In a larger cluster the threads are squeezed together, and have no room for labels.
+// A larger cluster's threads have no labels, and are stretched to whatever room there is.
 const most_rows_spanned = 3
 
 pub view Board() {
-  live clusters = clusters_of(desk.findings.size(), desk.pairs)
+  // The crowded clusters take a whole row each, so they go first.
+  live clusters = clusters_of(desk.findings.size(), desk.pairs).sorted_by(it => not is_crowded(it))
   live unlinked = desk.findings.size() - @clusters.sum(cluster => cluster.members.size)
 
   <section class="board">
     <h2>"What was paired with what"</h2>
     <p class="lede">
-      "Each thread is a pair, with the share of phrases that the two have in common. Click one to "
-      "follow it."
+      "Each thread is a pair, so click one to follow it. A label gives the share of phrases that "
+      "the two have in common."
     </p>
     <Key/>
     <div class="clusters">
@@ -33,6 +34,8 @@ pub view Board() {
     }
   </section>
 }
+
+fn is_crowded(cluster: Cluster) -> Bool { cluster.members.size - 1 > most_rows_spanned }
 
 view Key() {
   <ul class="legend">
@@ -49,9 +52,10 @@ view ClusterCard(cluster: Cluster) {
   live widest = cluster.members.size - 1
   live width = min(@widest, most_rows_spanned) * reach_per_row + margin
 
-  <div class="cluster">
+  <div class="cluster" class.crowded={is_crowded(cluster)}>
     // The origin is at the top of the right edge, where the threads meet the documents.
     <svg
+      preserveAspectRatio="none"
       width={@width}
       height={cluster.members.size * row_height}
       viewBox="{-@width} 0 {@width} {cluster.members.size * row_height}"

@@ -1,2 +1,1 @@
-.panel { --background: var(--sheet); }
 .panel :global(.verdict) { font-size: 0.82rem; }
