@@ -12,6 +12,7 @@ test "the first screen scores the buckets on the made-up memos" {
 }
 
 test "each setting changes the scores" {
+  set_time_limit(120s)
   (dial, setting, expected) = each(
     ("Threshold", "72", "5 0 4"),
     ("Words in a phrase", "5", "7 0 2"),

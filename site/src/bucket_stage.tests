@@ -50,3 +50,17 @@ test "a band's numbers lead back to their scrambling" {
   tab.click("40,007,125 ≠ 121,949,633")
   expect tab.is_visible("Inside scrambling 5")
 }
+
+test "a slim chance is told apart from none at all" {
+  (query, chance) = each(("a=1&b=16", "under 1%"), ("a=1&b=4", "0%"))
+  tab = open_tab("/?show=pair&stage=buckets&{query}")
+  expect tab.texts(css(".luck b")) == [chance]
+}
+
+test "a full bucket names its first few documents, and counts the rest" {
+  tab = open_tab("/?show=documents")
+  tab.paste("Paste documents, with a line of --- between them", "the same words\n---\n".repeat(13))
+  tab.click("Add 13 documents")
+  tab.visit("/?show=pair&a=2&b=5&stage=buckets")
+  expect contents(tab, 1) == ["A B 1 3 4 6 7 8 9 10 +3"]
+}

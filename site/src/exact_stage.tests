@@ -11,7 +11,10 @@ test "the exact count is set against the threshold" {
   tab.type("Threshold", "70")
   expect tab.texts(css(".tally figcaption"))
     == ["63 of 97 phrases shared (64%). Your threshold of 70% takes 68, so the pair is 5 short."]
-  expect tab.attribute(css(".bar [data-side=b]"), "style") == "flex-grow: 21;"
+  for (side, count) in [("both", 63), ("a", 13), ("b", 21)] {
+    expect tab.attribute(css(".bar [data-side={side}]"), "style") == "flex-grow: {count};"
+  }
+
   expect tab.attribute(css(".bar i"), "style") == "left: 70%;"
 }
 

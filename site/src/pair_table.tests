@@ -50,3 +50,11 @@ test "the download has the pairs from every page" {
     "Near duplicate",
   ]
 }
+
+test "the download has only the pairs that match the search" {
+  tab = open_tab("/")
+  search(tab, "shredding parking")
+  tab.click("Download as CSV")
+  rows = csv.rows(tab.downloads()[0].body.utf8_lossy(), ',')
+  expect rows.map(row => copy row[6]) == ["Outcome", "False lead"]
+}

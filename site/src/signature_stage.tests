@@ -66,3 +66,9 @@ test "different phrases with one number are called a fluke, and don't make near 
     == "They agree by a fluke: “costarring” and “liquid” happen to have the same number."
   expect tab.texts(css(".verdict")) == ["False lead"]
 }
+
+test "another draw has other smallest numbers" {
+  tab = open_stage()
+  tab.click("Scramble again")
+  expect tab.texts(css(".leaders h4")) == ["A keeps 14,501,742", "B keeps 14,501,742"]
+}
