@@ -21,6 +21,17 @@ test "scripts without spaces are read a character at a time" {
   expect wording("Мост закрыт") == ["мост", "закрыт"]
 }
 
+test "quotes and spaces beside such a character aren't part of the wording either" {
+  expect wording("‘PDF’文件") == ["pdf", "文", "件"]
+  expect wording("サーバーPC") == wording("サーバー PC")
+  expect wording("ｻｰﾊﾞｰPC") == ["サ", "ー", "バ", "ー", "pc"]
+}
+
+test "an invisible character beside an apostrophe or a separator doesn't split its word" {
+  expect wording("don'\u{ad}t pay 1\u{200e}.5 or 2,\u{200e}000")
+    == ["don't", "pay", "1.5", "or", "2,000"]
+}
+
 test "a word knows where it is in the text" {
   expect find_words("É, b")
     == [Word { start: 0, end: 2, spelling: "é" }, Word { start: 4, end: 5, spelling: "b" }]
@@ -36,4 +47,92 @@ test "words are never empty, and never overlap" (text: Text) {
 
 test "retyping a text with other spacing and capitals keeps its wording" (text: Text) {
   expect wording("\n {text.replace(" ", " \t ").upper_ascii()} !") == wording(text)
+}
+
+type Kind = letter | digit | lone | accent | invisible | apostrophe | point | gap
+
+// Characters whose kind and spelling are written down here, and not worked out by the code under
+// test. The first eight are one of each kind.
+table Mark       | kind: Kind  | written: Str | spelled: Str {
+  capital        | :letter     | "Q"          | "q"
+  one            | :digit      | "1"          | "1"
+  bridge         | :lone       | "桥"         | "桥"
+  acute          | :accent     | "\u{301}"    | "\u{301}"
+  soft_hyphen    | :invisible  | "\u{ad}"     | ""
+  curly          | :apostrophe | "’"          | "'"
+  period         | :point      | "."          | "."
+  space          | :gap        | " "          | ""
+  small          | :letter     | "x"          | "x"
+  cyrillic       | :letter     | "Ж"          | "ж"
+  gothic         | :letter     | "𐌰"          | "𐌰"
+  ligature       | :letter     | "\u{fb00}"   | "ff"
+  zero           | :digit      | "0"          | "0"
+  hiragana       | :lone       | "の"         | "の"
+  katakana       | :lone       | "サ"         | "サ"
+  long_vowel     | :lone       | "ー"         | "ー"
+  thai           | :lone       | "ก"          | "ก"
+  lao            | :lone       | "ກ"          | "ກ"
+  khmer          | :lone       | "ក"          | "ក"
+  myanmar        | :lone       | "က"          | "က"
+  direction      | :invisible  | "\u{200e}"   | ""
+  straight       | :apostrophe | "'"          | "'"
+  comma          | :point      | ","          | ","
+  newline        | :gap        | "\n"         | ""
+  no_break_space | :gap        | "\u{a0}"     | ""
+  hyphen         | :gap        | "-"          | ""
+  underscore     | :gap        | "_"          | ""
+  euro           | :gap        | "€"          | ""
+}
+
+fn written(marks: [Mark]) -> Text { marks.map(mark => mark.written).join("") }
+
+// The plain model writes the text out again with a space wherever two words part, and splits that.
+fn plain_wording(marks: [Mark]) -> List<Text> {
+  seen = marks.filter(mark => mark.kind != :invisible)
+  var spaced = "", base = Kind.gap
+  for at, mark in seen {
+    (before, after) = (seen.get(at - 1)?.kind else :gap, seen.get(at + 1)?.kind else :gap)
+    is_kept = match mark.kind {
+      :letter | :digit | :lone => true
+      :accent => base != :gap
+      :apostrophe => base is :letter | :digit and after is :letter | :digit
+      :point => before == :digit and after == :digit
+      :invisible | :gap => false
+    }
+
+    if not is_kept or mark.kind == :lone or (base == :lone and mark.kind != :accent) {
+      spaced.add(" ")
+    }
+
+    if is_kept { spaced.add(mark.spelled) }
+    if mark.kind != :accent {
+      base = if is_kept { mark.kind } else { :gap }
+    }
+  }
+
+  spaced.words().list().map(word => Text(word))
+}
+
+test "the wording of any text matches a plain model" (marks: List<Mark>) {
+  expect wording(written(marks)) == plain_wording(marks)
+}
+
+// Tries `marks`, and each way of adding up to `more` of the choices to it.
+fn expect_model_from(marks: [Mark], choices: [Mark], more: Int) {
+  text = written(marks)
+  expect (text, wording(text)) == (text, plain_wording(marks))
+  if more > 0 {
+    for choice in choices { expect_model_from(marks + [choice], choices, more - 1) }
+  }
+}
+
+test "every five kinds of character in a row, and every three characters, match the model" {
+  expect_model_from([], Mark.all[..8], 5)
+  expect_model_from([], Mark.all, 3)
+}
+
+test "no word is lost from a document of the largest size" {
+  numbered = List.filled_by(5000, n => "w{n.zero_pad(6)}")
+  expect wording(numbered.join(" ")) == numbered
+  expect wording("a".repeat(40_000)) == ["a".repeat(40_000)]
 }
