@@ -6,35 +6,99 @@ import unicode
 pub data Word { start: Size, end: Size, spelling: Text }
 
 pub fn find_words(text: Str) -> List<Word> {
-  var words = List<Word>(), start: Size? = none
-  for (at, char) in unicode.char_indices(text) {
-    if start is some(from) {
-      if continues_word(text[from..at], char, text[at + char.utf8_size()..]) { continue }
-      words.push(word_between(text, from, at))
-    }
-
-    start = if is_word_part(char) { at } else { none }
+  claim every word in result {
+    is_whole_word(text, word.start, word.end)
+      and word.spelling == spelling_of(text[word.start..word.end])
   }
 
-  if start is some(from) { words.push(word_between(text, from, text.size)) }
+  claim every later in 1..result.size { result[later - 1].end <= result[later].start }
+
+  // No letter or digit is left out.
+  claim every at in 0..text.size {
+    if text.is_boundary(at) and is_word_part(character_at(text, at)) {
+      any word in result { word.start <= at < word.end }
+    }
+  }
+
+  var words = List<Word>(), start: Size = 0
+  while start < text.size {
+    char = character_at(text, start)
+    if is_word_part(char) {
+      end = end_of_word(text, start)
+      words.push(Word { start, end, spelling: spelling_of(text[start..end]) })
+      start = end
+    } else {
+      start += char.utf8_size()
+    }
+  }
+
   words
 }
 
 pub fn wording(text: Str) -> List<Text> { find_words(text).map(word => word.spelling) }
 
-// Whether `char` belongs to the word that has been read so far. `rest` is the text after it.
-fn continues_word(word: Str, char: Char, rest: Str) -> Bool {
+// A word starts at a letter or a digit, and never takes in a space or a symbol. It doesn't stop
+// while there's another letter or digit, except in or before a script that has no spaces.
+spec fn is_whole_word(text: Str, start: Size, end: Size) -> Bool {
+  start < end
+    and text.is_boundary(start)
+    and text.is_boundary(end)
+    and is_word_part(character_at(text, start))
+    and has_no_gap(text, start, end)
+    and if is_word_part(character_at(text, end)) {
+      stands_alone(character_at(text, start)) or stands_alone(character_at(text, end))
+    }
+}
+
+spec fn has_no_gap(text: Str, start: Size, end: Size) -> Bool {
+  every at in start..end {
+    if text.is_boundary(at) { may_be_in_a_word(character_at(text, at)) }
+  }
+}
+
+spec fn may_be_in_a_word(char: Char) -> Bool {
+  is_word_part(char) or is_accent(char) or is_invisible(char) or char is '\'' | '’' | '.' | ','
+}
+
+fn end_of_word(text: Str, start: Size) -> Size {
+  require text.is_boundary(start) and is_word_part(character_at(text, start))
+  claim is_whole_word(text, start, result)
+
+  first = character_at(text, start)
+  var end = start + first.utf8_size()
+  while end < text.size {
+    invariant start < end and text.is_boundary(end) and has_no_gap(text, start, end)
+
+    char = character_at(text, end)
+    next = end + char.utf8_size()
+    if not continues_word(first, text[..end], char, text[next..]) { break }
+    end = next
+  }
+
+  end
+}
+
+// Whether `char` belongs to the word that began with `first`, given the text on each side of it.
+fn continues_word(first: Char, before: Str, char: Char, after: Str) -> Bool {
   if is_invisible(char) or is_accent(char) { return true }
-  if stands_alone(first_visible(word)) { return false }
+  if stands_alone(first) { return false }
 
   match char {
-    '\'' | '’' => can_join(first_visible(rest))
-    '.' | ',' => last_visible(word).is_digit() and first_visible(rest).is_digit()
+    '\'' | '’' => can_join(first_visible(after))
+    '.' | ',' => last_visible(before).is_digit() and first_visible(after).is_digit()
     else => can_join(char)
   }
 }
 
-// The end of the text counts as a space.
+// The end of the text counts as a space, here and below.
+fn character_at(text: Str, at: Size) -> Char {
+  require text.is_boundary(at)
+  claim if at < text.size { Int(result) == utf8_point(text, at) }
+
+  var rest = text[at..]
+  rest.next_char() else ' '
+}
+
 fn first_visible(text: Str) -> Char {
   for char in text.chars {
     if not is_invisible(char) { return char }
@@ -55,6 +119,8 @@ fn last_visible(text: Str) -> Char {
 fn can_join(char: Char) -> Bool { is_word_part(char) and not stands_alone(char) }
 
 fn is_word_part(char: Char) -> Bool {
+  claim if char <= '\u{7f}' { result == (char is 'a'..='z' | 'A'..='Z' | '0'..='9') }
+
   unicode.is_word_char(char) and not is_accent(char) and not is_invisible(char)
 }
 
@@ -73,10 +139,6 @@ fn stands_alone(char: Char) -> Bool {
   // These Japanese letters, such as the long vowel, belong to no one script.
   if char is 'ー' | 'ｰ' | '〆' | '〱'..='〵' | '〼' { return true }
   unicode.script(char) is :han | :hiragana | :katakana | :thai | :lao | :khmer | :myanmar
-}
-
-fn word_between(text: Str, start: Size, end: Size) -> Word {
-  Word { start, end, spelling: spelling_of(text[start..end]) }
 }
 
 fn spelling_of(word: Str) -> Text {
