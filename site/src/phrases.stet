@@ -1,14 +1,40 @@
 // Cuts a wording into overlapping phrases, and counts exactly how many two documents share.
 import ./settings { PhraseLength, Threshold }
+import ./words { Spelling }
 
 // A phrase starts at each word that has enough words after it.
-pub fn cut(wording: [Text], length: PhraseLength) -> List<Text> {
+pub fn cut(wording: [Spelling], length: PhraseLength) -> List<Text> {
   claim result.size == max(0, wording.size - length + 1)
   claim every at, phrase in result { phrase == wording[at..at + length].join(" ") }
 
   var phrases = List<Text>()
   for at in 0..wording.size - length + 1 { phrases.push(wording[at..at + length].join(" ")) }
   phrases
+}
+
+// Comparing two phrases as text is the same as comparing them word for word.
+pub proof fn phrases_match_word_for_word(
+  first: [Spelling],
+  second: [Spelling],
+  length: PhraseLength,
+  i: Size,
+  j: Size,
+) {
+  require i + length <= first.size and j + length <= second.size
+  claim (cut(first, length)[i] == cut(second, length)[j])
+    == (first[i..i + length] == second[j..j + length])
+
+  splits_back(first[i..i + length])
+  splits_back(second[j..j + length])
+}
+
+proof fn splits_back(phrase: [Spelling]) {
+  require phrase.size > 0
+  claim phrase.join(" ").parts(' ') == phrase
+
+  last = phrase.size - 1
+  parts_join(phrase[..last].join(" "), ' ', phrase[last])
+  if last > 0 { splits_back(phrase[..last]) }
 }
 
 // A phrase that a document repeats is only counted once.

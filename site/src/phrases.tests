@@ -16,6 +16,11 @@ test "changing one word spoils every phrase that it's in" {
     == Overlap { shared: 2, only_first: 3, only_second: 4 }
 }
 
+// The ligature normalizes to the two words beside it, so both texts once made the same phrase.
+test "different words never make the same phrase" {
+  expect overlap("\u{fdfb} جل جلاله", "جل جلاله \u{fdfb}", 3).shared == 0
+}
+
 test "a repeated phrase counts once" {
   expect overlap("no no no no", "no no way", 2)
     == Overlap { shared: 1, only_first: 0, only_second: 1 }

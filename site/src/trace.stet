@@ -7,7 +7,7 @@ import ./phrases
 import ./report { Pair, Report }
 import ./settings { Settings }
 import ./signatures { Signature }
-import ./words { Word }
+import ./words { Spelling, Word }
 
 pub table Stage | label: Str {
   phrases       | "Phrases"
@@ -31,7 +31,7 @@ fn Version.of(report: Report, at: Size) -> Version {
   Version { entry, signature: report.signatures[at], words: found, in_order }
 }
 
-fn Version.wording(self) -> List<Text> { @words.map(word => word.spelling) }
+fn Version.wording(self) -> List<Spelling> { @words.map(word => word.spelling) }
 
 pub data Trace { pair: Pair, settings: Settings, a: Version, b: Version }
 

@@ -2,8 +2,14 @@
 // and whatever spaces and punctuation are between them.
 import unicode
 
-// `start` and `end` are byte positions in the text, and `spelling` is the form that's compared.
-pub data Word { start: Size, end: Size, spelling: Text }
+must only panic explicitly
+
+// The form of a word that's compared. A phrase is its words joined by spaces, so a space inside
+// one would let different words make the same phrase.
+pub type Spelling = Text where not it.bytes.has(' ')
+
+// `start` and `end` are byte positions in the text.
+pub data Word { start: Size, end: Size, spelling: Spelling }
 
 pub fn find_words(text: Str) -> List<Word> {
   claim every word in result {
@@ -25,6 +31,7 @@ pub fn find_words(text: Str) -> List<Word> {
     char = character_at(text, start)
     if is_word_part(char) {
       end = end_of_word(text, start)
+      proof has_no_space(text, start, end)
       words.push(Word { start, end, spelling: spelling_of(text[start..end]) })
       start = end
     } else {
@@ -35,7 +42,7 @@ pub fn find_words(text: Str) -> List<Word> {
   words
 }
 
-pub fn wording(text: Str) -> List<Text> { find_words(text).map(word => word.spelling) }
+pub fn wording(text: Str) -> List<Spelling> { find_words(text).map(word => word.spelling) }
 
 // A word starts at a letter or a digit, and never takes in a space or a symbol. It doesn't stop
 // while there's another letter or digit, except in or before a script that has no spaces.
@@ -58,6 +65,15 @@ spec fn has_no_gap(text: Str, start: Size, end: Size) -> Bool {
 
 spec fn may_be_in_a_word(char: Char) -> Bool {
   is_word_part(char) or is_accent(char) or is_invisible(char) or char is '\'' | '’' | '.' | ','
+}
+
+proof fn has_no_space(text: Str, start: Size, end: Size) {
+  require is_whole_word(text, start, end)
+  claim not text[start..end].bytes.has(' ')
+
+  if text[start..end].bytes.find(' ') is some(offset) {
+    prove text.is_boundary(start + offset) and character_at(text, start + offset) == ' '
+  }
 }
 
 fn end_of_word(text: Str, start: Size) -> Size {
@@ -141,7 +157,9 @@ fn stands_alone(char: Char) -> Bool {
   unicode.script(char) is :han | :hiragana | :katakana | :thai | :lao | :khmer | :myanmar
 }
 
-fn spelling_of(word: Str) -> Text {
+fn spelling_of(word: Str) -> Spelling {
+  require not word.bytes.has(' ')
+
   if word.is_ascii() { return word.lower_ascii() }
 
   var visible = ""
@@ -151,5 +169,6 @@ fn spelling_of(word: Str) -> Text {
     }
   }
 
-  unicode.name_key(unicode.nfkc(visible))
+  // Normalizing spells a few characters with spaces, such as Arabic's ligatures for whole phrases.
+  unicode.name_key(unicode.nfkc(visible)).replace(" ", "")
 }

@@ -32,6 +32,11 @@ test "an invisible character beside an apostrophe or a separator doesn't split i
     == ["don't", "pay", "1.5", "or", "2,000"]
 }
 
+test "a character that normalizes to several words is still one word, with no space in it" {
+  expect wording("\u{fdfb}") == ["جلجلاله"]
+  expect wording("ب\u{fe76}") == wording("ب\u{64e}")
+}
+
 test "a word knows where it is in the text" {
   expect find_words("É, b")
     == [Word { start: 0, end: 2, spelling: "é" }, Word { start: 4, end: 5, spelling: "b" }]
