@@ -141,3 +141,22 @@ test "no word is lost from a document of the largest size" {
   expect wording(numbered.join(" ")) == numbered
   expect wording("a".repeat(40_000)) == ["a".repeat(40_000)]
 }
+
+// The claims take it on trust which characters are letters, and what a word's spelling is.
+test "every letter and digit is a word in any encoding or case, and nothing else is" {
+  set_time_limit(120s)
+  for code in 0..0x20000 {
+    char = Char.of(u32(code)) else continue
+    if unicode.is_default_ignorable(char) or char is '\u{ff9e}' | '\u{ff9f}' { continue }
+
+    category = unicode.category(char).label
+    found = wording("{char}")
+    expect (char, found.size) == (char, Int(category.starts_with("L") or category is "Nd" | "Nl"))
+    if found is [spelling] {
+      expect not spelling.is_empty()
+      for retyped in [unicode.nfd("{char}"), unicode.lower("{char}")] {
+        expect (char, wording(retyped)) == (char, found)
+      }
+    }
+  }
+}
