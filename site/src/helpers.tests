@@ -22,3 +22,16 @@ pub fn trace_of(first: Str, second: Str, length: PhraseLength) -> Trace {
 pub type Token = red | tape | fee
 
 pub fn text_of(tokens: [Token]) -> Text { tokens.map(token => token.name).join(" ") }
+
+// The most words that two texts have in the same order, worked out by the textbook table.
+pub fn most_in_common<T: Equal>(first: [T], second: [T]) -> Int {
+  var table = List.filled(first.size + 1, List.filled(second.size + 1, 0))
+  for i, ours in first {
+    for j, theirs in second {
+      table[i + 1][j + 1] =
+        if ours == theirs { table[i][j] + 1 } else { max(table[i][j + 1], table[i + 1][j]) }
+    }
+  }
+
+  table[first.size][second.size]
+}

@@ -76,6 +76,8 @@ pub data Passage { text: Text, differs: Bool }
 
 // One side's whole text, divided into what the other side has in the same order and what it lacks.
 pub fn Trace.passages(self, side: Side) -> List<Passage> {
+  claim result.flat_map(passage => passage.text.bytes) == @version(side).entry.document.text
+
   version = @version(side)
   text = version.entry.document.text
   var passages = List<Passage>(), reached: Size = 0

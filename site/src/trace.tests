@@ -1,4 +1,4 @@
-import ./helpers { Token, text_of, trace_of }
+import ./helpers { Token, most_in_common, text_of, trace_of }
 
 fn marked(trace: Trace, side: Side) -> Text {
   trace.passages(side).map(it => if it.differs { "[{it.text}]" } else { it.text }).join("")
@@ -25,4 +25,31 @@ test "no text is lost, and what isn't marked is the same on both sides" (
   })
 
   expect unmarked[0] == unmarked[1]
+}
+
+test "as few words as possible are marked, in passages that run from one word to another" (
+  a: List<Token>,
+  b: List<Token>,
+) {
+  (first, second) = ([Token.red] + a, b + [Token.fee])
+  trace = trace_of("({text_of(first)})", "{text_of(second).upper_ascii().replace(" ", ", ")}.", 1)
+  for (side, size) in [(Side.a, first.size), (Side.b, second.size)] {
+    marks = trace.passages(side).filter(it => it.differs)
+    expect marks.sum(it => words.wording(it.text).size) == size - most_in_common(first, second)
+    expect marks.all(it => not it.text.is_empty() and it.text.trim_chars(between) == it.text)
+    expect not marked(trace, side).contains("] [") and not marked(trace, side).contains("], [")
+  }
+}
+
+const between = ascii_set(" ,.()")
+
+// Past 500 changes, the library no longer promises the shortest answer.
+test "a long document with many changes has just its changed words marked" {
+  first = List.filled_by(3000, n => "w{n}")
+  second = List.filled_by(3000, n => if n % 5 == 0 { "x{n}" } else { "w{n}" })
+  trace = trace_of(first.join(" "), second.join(" "), 3)
+  for (side, letter) in [(Side.a, "w"), (Side.b, "x")] {
+    expect trace.passages(side).filter(it => it.differs).map(it => copy it.text)
+      == List.filled_by(600, n => "{letter}{5 * n}")
+  }
 }
