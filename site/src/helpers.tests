@@ -28,8 +28,11 @@ pub fn most_in_common<T: Equal>(first: [T], second: [T]) -> Int {
   var table = List.filled(first.size + 1, List.filled(second.size + 1, 0))
   for i, ours in first {
     for j, theirs in second {
-      table[i + 1][j + 1] =
-        if ours == theirs { table[i][j] + 1 } else { max(table[i][j + 1], table[i + 1][j]) }
+      table[i + 1][j + 1] = if ours == theirs {
+        table[i][j] + 1
+      } else {
+        max(table[i][j + 1], table[i + 1][j])
+      }
     }
   }
 

@@ -66,6 +66,17 @@ pub spec fn Report.are_alike(self, first: Size, second: Size) -> Bool {
   100 * shared >= @threshold * (ours.size + theirs.size - shared)
 }
 
+// The rule for sharing a bucket, in terms of the two documents' own signatures.
+pub spec fn Report.share_a_bucket(self, first: Size, second: Size) -> Bool {
+  require first < @size() and second < @size()
+
+  size = @banding.size
+  any band in 0..@banding.bands {
+    @signatures[first][band * size..band * size + size]
+      == @signatures[second][band * size..band * size + size]
+  }
+}
+
 // Whether all that `pair` says is true.
 pub spec fn Report.vouches_for(self, pair: Pair) -> Bool {
   (first, second) = (pair.first, pair.second)
@@ -85,12 +96,17 @@ pub spec fn Report.vouches_for(self, pair: Pair) -> Bool {
 pub fn Report.pair(self, first: Size, second: Size) -> Pair {
   require first < @size() and second < @size()
   claim result.first == first and result.second == second and @vouches_for(result)
+  claim (result.outcome is :found | :false_lead) == @share_a_bucket(first, second)
 
   // Whatever the settings, documents with no phrase in common are never called alike.
   claim if result.outcome is :found | :missed { result.overlap.shared > 0 }
 
   overlap = @corpus.overlap(first, second)
   shared_bands = buckets.shared_bands(@signatures[first], @signatures[second], @banding)
+  prove if shared_bands.first() is some(band) {
+    shared_bands.has(band) and @share_a_bucket(first, second)
+  }
+
   outcome = outcome_of(not shared_bands.is_empty(), overlap.meets(@threshold))
   Pair { first, second, overlap, shared_bands, outcome }
 }
@@ -122,4 +138,16 @@ pub proof fn identical_wording_is_always_found(report: Report, pair: Pair) {
   claim report.signatures[pair.first] == report.signatures[pair.second]
   claim every band in 0..report.banding.bands { pair.shared_bands.has(band) }
   claim pair.outcome == :found
+}
+
+// The same, in the terms that thinning uses.
+pub proof fn identical_wording_is_paired(report: Report, first: Size, second: Size) {
+  require first < report.size() and second < report.size()
+  require wording(report.document(first).text) == wording(report.document(second).text)
+
+  claim report.are_alike(first, second) and report.share_a_bucket(first, second)
+
+  prove report.signatures[first] == report.signatures[second]
+  prove report.signatures[first][0..report.banding.size]
+    == report.signatures[second][0..report.banding.size]
 }

@@ -7,3 +7,9 @@ test "a chain of small edits doesn't set aside a document that's far from the on
   report = report_of(texts, Settings { phrase_length: 1, banding: Banding { bands: 24, size: 1 } })
   expect stand_ins(report) == [none, 0, none, 0, none]
 }
+
+test "a missed pair sets nothing aside" {
+  texts: List<Text> = ["a b c d e f g h i j", "a b c d e f g h i k"]
+  report = report_of(texts, Settings { phrase_length: 1, banding: Banding { bands: 1, size: 8 } })
+  expect report.pair(0, 1).outcome == :missed and stand_ins(report) == [none, none]
+}
