@@ -68,6 +68,10 @@ pub fn chance_of_sharing(share: F64, banding: Banding) -> F64 {
 // It's the one whose bands are closest in size to the present ones.
 pub fn regrouping(first: [u32], second: [u32], banding: Banding) -> Banding? {
   require first.size == second.size == banding.scramblings()
+  claim if result is some(other) {
+    other.scramblings() == banding.scramblings()
+      and shared_bands(first, second, other).is_empty() != shared_bands(first, second, banding).is_empty()
+  }
 
   is_apart = shared_bands(first, second, banding).is_empty()
   bandings_of(first.size)

@@ -86,5 +86,8 @@ pub fn Corpus.overlap(self, first: Size, second: Size) -> Overlap {
 
 // Where a document is in `entries`, unless it's too short or isn't here at all.
 pub fn Corpus.position(self, id: Int) -> Size? {
+  claim (result is none) == @entries.all(entry => entry.document.id != id)
+  claim if result is some(at) { at < @entries.size and @entries[at].document.id == id }
+
   @entries.find_where(entry => entry.document.id == id)
 }

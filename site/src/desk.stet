@@ -30,14 +30,8 @@ pub fn choose(choices: Settings) { @saved_settings.set(choices) }
 // The made-up memos that are still in the pile, and haven't been edited.
 pub live memos_left = @pile.documents.filter(document => samples.memos.has(document.sample()))
 
-// If the samples are refused, then nothing is removed either.
 pub fn add(added: [Sample], in_place_of: List<Document> = []) {
-  @saved_pile.change(it => {
-    var changed = copy it
-    changed.remove(in_place_of)
-    changed.add(added)
-    it = changed
-  })
+  @saved_pile.change(it => it.replace(in_place_of, added))
 }
 
 pub fn revise(id: Int, sample: Sample) { @saved_pile.change(it => it.revise(id, sample)) }

@@ -38,39 +38,124 @@ pub Pile is Json
 pub fn Pile.new() -> Pile { Pile {} }
 
 pub fn Pile.find(self, id: Int) -> Document? {
+  claim every document in @documents { (document.id == id) == (result == document) }
+  claim if result is some(document) { @documents.has(document) }
+
   @documents.first_where(document => document.id == id)
+}
+
+// Whether the samples are short enough, and there's room for them beside `present` documents.
+spec fn can_take(present: Int, samples: [Sample]) -> Bool {
+  present + samples.size <= max_documents
+    and samples.all(sample => sample.text.size <= max_document_bytes)
+}
+
+// Whether `after` is `before`, just as it was, and then a document for each sample.
+spec fn is_extended(before: [Document], samples: [Sample], after: [Document]) -> Bool {
+  before.is_prefix_of(after) and samples_of(after) == samples_of(before) + samples
+}
+
+spec fn samples_of(documents: [Document]) -> List<Sample> {
+  documents.map(document => document.sample())
 }
 
 // Adds all of the samples, or else none of them.
 pub fn Pile.add(edit self, samples: [Sample]) {
+  claim succeeds == can_take((old @documents).size, samples)
   claim if fails { identical(self, old self) }
-  claim if succeeds {
-    @documents.map(document => document.sample())
-      == (old @documents).map(document => document.sample()) + samples
-  }
+  claim if succeeds { is_extended(old @documents, samples, @documents) }
 
   @check_room(samples.size)
   for sample in samples { check_size(sample) }
   for sample in samples { @append(sample) }
 }
 
+// Adds the samples in place of some documents. If they're refused, then nothing is removed either.
+pub fn Pile.replace(edit self, unwanted: [Document], samples: [Sample]) {
+  spec staying = (old @documents).filter(document => not unwanted.has(document))
+  claim succeeds == can_take(staying.size, samples)
+  claim if fails { identical(self, old self) }
+  claim if succeeds { is_extended(staying, samples, @documents) }
+
+  var changed = copy self
+  changed.remove(unwanted)
+  changed.add(samples)
+  self = changed
+}
+
 pub fn Pile.revise(edit self, id: Int, sample: Sample) {
+  claim succeeds == (sample.text.size <= max_document_bytes)
+  claim if fails { identical(self, old self) }
+
+  // That document keeps its number and its place, and no other one changes.
+  claim @documents.size == (old @documents).size
+  claim every at, before in old @documents {
+    if succeeds and before.id == id {
+      @documents[at].id == id and @documents[at].sample() == sample
+    } else {
+      @documents[at] == before
+    }
+  }
+
   check_size(sample)
   at = @documents.find_where(document => document.id == id) else return
   @documents[at] = Document { id, title: sample.title, text: sample.text }
 }
 
 pub fn Pile.remove(edit self, unwanted: [Document]) {
+  claim @documents == (old @documents).filter(document => not unwanted.has(document))
+
   @documents.retain(document => not unwanted.has(document))
 }
 
 // Undoes a removal. A document whose number has been taken since then gets a new one.
 pub fn Pile.put_back(edit self, removed: [Document]) {
+  claim succeeds == ((old @documents).size + removed.size <= max_documents)
+  claim if fails { identical(self, old self) }
+
+  // The documents that are there stay as they were, and the pile gains just the removed ones.
+  claim every document in old @documents { @documents.has(document) }
+  claim if succeeds {
+    is_permutation(samples_of(@documents), samples_of(old @documents) + samples_of(removed))
+  }
+
+  // If their numbers are all free, they have them back.
+  claim if succeeds and have_free_numbers(removed, old @documents) {
+    every document in removed { @documents.has(document) }
+  }
+
   @check_room(removed.size)
-  for document in removed { @put_back_one(document) }
+  for at, document in removed {
+    invariant is_permutation(
+      samples_of(@documents),
+      samples_of(old @documents) + samples_of(removed[..at]),
+    )
+    invariant every kept in old @documents { @documents.has(kept) }
+    invariant if have_free_numbers(removed, old @documents) {
+      (every back in removed[..at] { @documents.has(back) })
+        and every other in @documents { (old @documents).has(other) or removed[..at].has(other) }
+    }
+
+    prove samples_of(removed[..at + 1]) == samples_of(removed[..at]) + [document.sample()]
+    @put_back_one(document)
+  }
+}
+
+spec fn have_free_numbers(removed: [Document], present: [Document]) -> Bool {
+  every at, document in removed {
+    present.all(other => other.id != document.id)
+      and every earlier in 0..at { removed[earlier].id != document.id }
+  }
 }
 
 fn Pile.put_back_one(edit self, document: Document) {
+  claim is_permutation(samples_of(@documents), samples_of(old @documents) + [document.sample()])
+  claim every kept in old @documents { @documents.has(kept) }
+  claim if (old @documents).all(other => other.id != document.id) {
+    @documents.has(document)
+      and every other in @documents { other == document or (old @documents).has(other) }
+  }
+
   at = @documents.find_where(other => other.id >= document.id) else @documents.size
   if @documents.get(at)?.id == document.id {
     @append(document.sample())

@@ -44,3 +44,23 @@ test "a document that's too long is refused, along with the rest of its paste" {
   expect pile.revise(1, long) fails :too_long("Long")
   expect pile.documents.map(document => document.text.size) == [40_000]
 }
+
+test "undoing a removal at once gives back the very same pile" (is_unwanted: List<Bool>) {
+  // Every text is the same, so only its number tells a document from its copies.
+  before = pile_of(List.filled(min(is_unwanted.size, max_documents), "same"))
+  unwanted = before.documents.filter(document => is_unwanted[document.id - 1])
+  var pile = copy before
+  pile.remove(unwanted)
+  expect pile.documents.size == before.documents.size - unwanted.size
+  pile.put_back(unwanted)
+  expect pile == before
+}
+
+test "the documents that are being replaced make room for the new ones" {
+  var pile = pile_of(List.filled(100, "a"))
+  first = [copy pile.documents[0]]
+  expect pile.replace(first, [sample("b"), sample("c")]) fails :too_many(1)
+  expect pile.documents.size == 100
+  pile.replace(first, [sample("b")])
+  expect (names(pile).first(), names(pile).last()) == ("2. a", "101. b")
+}

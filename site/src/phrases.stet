@@ -75,6 +75,7 @@ pub fn Overlap.share(self) -> F64 { F64(@shared) / F64(@total()) }
 // This rounds down, so that a pair which falls just short never seems to have met the threshold.
 pub fn Overlap.percent(self) -> Int {
   require @total() > 0
+  claim result * @total() <= 100 * @shared < (result + 1) * @total()
   claim every threshold: Threshold { (result >= threshold) == @meets(threshold) }
 
   100 * @shared / @total()

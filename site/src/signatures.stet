@@ -38,6 +38,7 @@ pub fn sign(numbers: [u32], draw: Draw, size: Size) -> Signature {
 // The number of places in which two signatures have the same number.
 pub fn agreements(first: [u32], second: [u32]) -> Int {
   require first.size == second.size
+  claim result == range_list(0, first.size).count(index => first[index] == second[index])
 
   var count = 0
   for index, number in first {

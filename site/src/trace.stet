@@ -25,6 +25,11 @@ pub table Side | letter: Str {
 pub data Version { entry: Entry, signature: Signature, words: List<Word>, in_order: List<Text> }
 
 fn Version.of(report: Report, at: Size) -> Version {
+  claim identical(result.entry, report.corpus.entries[at])
+    and result.signature == report.signatures[at]
+  claim result.words == words.find_words(result.entry.document.text)
+  claim identical(Set.of(result.in_order), result.entry.phrases)
+
   entry = report.corpus.entries[at]
   found = words.find_words(entry.document.text)
   in_order = phrases.cut(found.map(word => word.spelling), entry.length)
@@ -36,6 +41,11 @@ fn Version.wording(self) -> List<Spelling> { @words.map(word => word.spelling) }
 pub data Trace { pair: Pair, settings: Settings, a: Version, b: Version }
 
 pub fn Trace.of(report: Report, first: Size, second: Size) -> Trace {
+  claim result.pair.first == first
+    and result.pair.second == second
+    and report.vouches_for(result.pair)
+  claim result.a == Version.of(report, first) and result.b == Version.of(report, second)
+
   Trace {
     pair: report.pair(first, second),
     settings: Settings {
