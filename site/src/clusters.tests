@@ -1,3 +1,5 @@
+import ./helpers { report_of }
+import ./model { drawn_case }
 import ./phrases { Overlap }
 import ./report { Outcome }
 
@@ -18,4 +20,17 @@ test "a chain of links is one cluster, even if its two halves are joined last" {
     Cluster { members: [0, 2, 4, 5], links: [pairs[0], pairs[2], pairs[4]] },
     Cluster { members: [3, 6], links: [pairs[3]] },
   ]
+}
+
+test "the clusters match the plain model, and have each link once" (seed: u32) {
+  drawn = drawn_case(seed)
+  compared = drawn.compared()
+  pairs = report_of(drawn.memos.map(memo => copy memo.text), drawn.settings).pairs()
+  clusters = clusters_of(compared.size, pairs)
+  groups = compared.map(memo => drawn.reachable(memo)).filter(group => group.size > 1)
+  expect clusters.map(it => it.members.map(at => copy compared[at])) == Set.of(groups).keys()
+  for cluster in clusters {
+    expect cluster.links
+      == pairs.filter(it => it.outcome != :passed_over and cluster.members.has(it.second))
+  }
 }

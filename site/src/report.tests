@@ -1,3 +1,4 @@
+import ./model { drawn_case }
 import ./helpers { Token, report_of, text_of }
 import ./settings { Settings }
 
@@ -54,4 +55,14 @@ test "the counts match a plain model" (texts: List<List<Token>>, settings: Setti
     expect (pair.overlap.shared, pair.overlap.total()) == (shared, total)
     expect (pair.outcome is :found | :missed) == (shared * 100 >= total * settings.threshold)
   }
+}
+
+test "signatures, buckets and outcomes match the plain model" (seed: u32) {
+  drawn = drawn_case(seed)
+  report = report_of(drawn.memos.map(memo => copy memo.text), drawn.settings)
+  expect report.signatures.map(signature => signature.map(number => Int(number)))
+    == drawn.compared().map(memo => drawn.signature(memo))
+  expect report.pairs().map(
+    it => (Int(it.overlap.shared), it.overlap.total(), it.shared_bands.size, Text(it.outcome.label))
+  ) == drawn.pairs().map(it => (it.shared, it.total, it.buckets(), copy it.verdict))
 }

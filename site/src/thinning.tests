@@ -1,3 +1,4 @@
+import ./model { drawn_case }
 import ./helpers { report_of }
 import ./settings { Banding, Settings }
 
@@ -12,4 +13,12 @@ test "a missed pair sets nothing aside" {
   texts: List<Text> = ["a b c d e f g h i j", "a b c d e f g h i k"]
   report = report_of(texts, Settings { phrase_length: 1, banding: Banding { bands: 1, size: 8 } })
   expect report.pair(0, 1).outcome == :missed and stand_ins(report) == [none, none]
+}
+
+test "what's set aside matches the plain model" (seed: u32) {
+  drawn = drawn_case(seed)
+  report = report_of(drawn.memos.map(memo => copy memo.text), drawn.settings)
+  (compared, losses) = (drawn.compared(), drawn.thinned())
+  expect stand_ins(report).map(kept => kept.map(at => compared[at].id))
+    == compared.map(memo => losses.first_where(loss => loss.b == memo)?.a.id)
 }

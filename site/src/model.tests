@@ -1,0 +1,214 @@
+// A slow, plain version of the whole method, and piles to try it on. It calls none of the code that
+// it checks, and knows each text's words because it chose them.
+import json { Json }
+import random { Rng }
+import test_tabs { BrowserTab, open_blank_tab }
+import ./documents { Document }
+import ./settings { Banding, Settings }
+
+pub data Memo { id: Int, words: List<Text>, text: Text }
+
+pub fn Memo.name(self) -> Text { "{@id}. Memo {@id}" }
+
+pub data Case { memos: List<Memo>, settings: Settings }
+
+// Each word's spelling, and another way to type it.
+const vocabulary: List<(Text, Text)> = [
+  ("red", "RED"),
+  ("tape", "Tape"),
+  ("fee", "\u{ff46}ee"),
+  ("café", "CAFE\u{301}"),
+  ("don't", "Don’t"),
+  ("4,800.50", "4,800.50"),
+  ("мост", "Мост"),
+  ("桥", "桥"),
+  ("pier", "Pi\u{ad}er"),
+  ("7", "7"),
+]
+
+const gaps: List<Text> = [" ", " ", " ", ", ", ".\n", " — ", " $", "” ("]
+
+// Most of the memos are edits of an earlier one, so that pairs fall on both sides of the threshold.
+// Their numbers have gaps, so that a number can't pass for a position.
+pub fn drawn_case(seed: Int) -> Case {
+  var rng = random.new(seed), memos = List<Memo>(), id = 0
+  for _ in 0..rng.between(4, 8) {
+    var words = List.filled_by(rng.between(8, 16), _ => drawn_word(edit rng))
+    if rng.choice(memos) is some(earlier) and rng.chance(0.8) { words = earlier.words }
+    for _ in 0..rng.below(3) { change_a_word(edit rng, edit words) }
+    if rng.chance(0.15) { words.truncate(rng.below(4)) }
+
+    id += rng.between(1, 3)
+    text = rng.choice(memos.filter(memo => memo.words == words))?.text
+    memos.push(Memo {
+      id,
+      text: if text is some(same) and rng.chance(0.5) { same } else { typed(edit rng, words) },
+      words,
+    })
+  }
+
+  Case { memos, settings: drawn_settings(edit rng) }
+}
+
+pub fn drawn_settings(edit rng: Rng) -> Settings {
+  is_extreme = rng.chance(0.2)
+  Settings {
+    phrase_length: rng.between(1, if is_extreme { 8 } else { 3 }),
+    banding: Banding {
+      bands: rng.between(1, if is_extreme { 24 } else { 4 }),
+      size: rng.between(1, if is_extreme { 8 } else { 4 }),
+    },
+    threshold: if is_extreme { rng.between(1, 100) } else { 5 * rng.between(8, 15) },
+    draw: rng.between(1, 9999),
+  }
+}
+
+fn drawn_word(edit rng: Rng) -> Text { vocabulary[rng.below(vocabulary.size)].0 }
+
+fn change_a_word(edit rng: Rng, edit words: List<Text>) {
+  at = rng.below(words.size + 1)
+  if at < words.size and rng.chance(0.7) { _ = words.remove(at) }
+  if rng.chance(0.7) { words.insert(at, drawn_word(edit rng)) }
+}
+
+fn typed(edit rng: Rng, words: [Text]) -> Text {
+  var text = "“"
+  for word in words {
+    (_, other) = vocabulary.first_where(it => it.0 == word) else panic("each word is listed")
+    text.add(if rng.chance(0.3) { other } else { word })
+    text.add(gaps[rng.below(gaps.size)])
+  }
+
+  text + "!"
+}
+
+pub fn Case.documents(self) -> List<Document> {
+  @memos.map(memo => Document { id: memo.id, title: "Memo {memo.id}", text: memo.text })
+}
+
+data SavedPile { documents: List<Document> }
+SavedPile is Json
+
+pub fn Case.open(self, address: Str) -> BrowserTab {
+  tab = open_blank_tab()
+  tab.store(:session, "pile", json.encode(SavedPile { documents: @documents() }))
+  tab.store(:session, "settings", json.encode(@settings))
+  tab.visit(address)
+  tab
+}
+
+// A memo's different phrases, each as a list of its words.
+pub fn Case.phrases(self, memo: Memo) -> List<List<Text>> {
+  var found = List<List<Text>>()
+  for end in @settings.phrase_length..=memo.words.size {
+    phrase = memo.words[end - @settings.phrase_length..end]
+    if not found.has(phrase) { found.push(phrase) }
+  }
+
+  found
+}
+
+pub fn Case.compared(self) -> List<Memo> { @memos.filter(memo => not @phrases(memo).is_empty()) }
+
+pub fn Case.too_short(self) -> List<Memo> { @memos.filter(memo => @phrases(memo).is_empty()) }
+
+// MurmurHash3's finalizer, in wide arithmetic.
+fn stirred(number: Int) -> Int {
+  var bits = i128(number)
+  for (shift, factor) in [(16, 0x85eb_ca6b), (13, 0xc2b2_ae35), (16, 1)] {
+    bits = (bits ^ (bits >> shift)) * factor % 0x1_0000_0000
+  }
+
+  Int(bits)
+}
+
+// This stirs the phrase's FNV-1a hash.
+pub fn number_of(phrase: [Text]) -> Int {
+  var hash = 2_166_136_261
+  for byte in phrase.join(" ").bytes { hash = (hash ^ Int(byte)) * 16_777_619 % 0x1_0000_0000 }
+  stirred(hash)
+}
+
+pub fn Case.scrambled(self, phrase: [Text], index: Int) -> Int {
+  stirred(number_of(phrase) ^ stirred((stirred(@settings.draw) + index) % 0x1_0000_0000))
+}
+
+pub fn Case.signature(self, memo: Memo) -> List<Int> {
+  phrases = @phrases(memo)
+  List.filled_by(@settings.banding.bands * @settings.banding.size, index => {
+    phrases.map(phrase => @scrambled(phrase, index)).sorted()[0]
+  })
+}
+
+// `meetings` has a Bool for each band, which says whether the two share its bucket.
+pub data Judged { a: Memo, b: Memo, shared: Int, total: Int, meetings: List<Bool>, verdict: Text }
+
+pub fn Judged.percent(self) -> Int { 100 * @shared / @total }
+
+pub fn Judged.buckets(self) -> Int { @meetings.count(met => met) }
+
+pub fn Case.judge(self, a: Memo, b: Memo) -> Judged {
+  (ours, theirs) = (@phrases(a), @phrases(b))
+  shared = theirs.count(phrase => ours.has(phrase))
+  total = ours.size + theirs.count(phrase => not ours.has(phrase))
+
+  var meetings = List.filled(@settings.banding.bands, true)
+  (first, second) = (@signature(a), @signature(b))
+  for index, number in first {
+    if number != second[index] { meetings[index / @settings.banding.size] = false }
+  }
+
+  verdict = match (meetings.has(true), 100 * shared >= @settings.threshold * total) {
+    (true, true) => "Near duplicate"
+    (false, true) => "Missed pair"
+    (true, false) => "False lead"
+    (false, false) => "Rightly passed over"
+  }
+
+  Judged { a, b, shared, total, meetings, verdict }
+}
+
+pub fn Case.pairs(self) -> List<Judged> {
+  compared = @compared()
+  compared.flat_map(b => compared.filter(a => a.id < b.id).map(a => @judge(a, b)))
+}
+
+// The pairs in which `a` stays and `b` goes. Each memo that stays takes away all of its copies.
+pub fn Case.thinned(self) -> List<Judged> {
+  var left = @compared(), losses = List<Judged>()
+  while not left.is_empty() {
+    kept = left.remove(0)
+    copies = left.map(memo => @judge(kept, memo)).filter(it => it.verdict == "Near duplicate")
+    left.retain(memo => not copies.any(it => it.b == memo))
+    losses.append(copies)
+  }
+
+  losses.sorted_by(it => it.b.id)
+}
+
+// The memos that can be reached from this one by pairs that weren't passed over.
+pub fn Case.reachable(self, start: Memo) -> List<Memo> {
+  links = @pairs().filter(it => it.verdict != "Rightly passed over")
+  var reached: List<Int> = [start.id]
+  for _ in @memos {
+    for link in links {
+      if reached.has(link.a.id) != reached.has(link.b.id) { reached.extend([link.a.id, link.b.id]) }
+    }
+  }
+
+  @memos.filter(memo => reached.has(memo.id))
+}
+
+// Otherwise the tests that use them could pass without trying much.
+test "the drawn piles often have each kind of pair, and memos that are too short" {
+  cases = List.filled_by(100, seed => drawn_case(seed))
+  for verdict in ["Near duplicate", "Missed pair", "False lead", "Rightly passed over"] {
+    expect cases.count(it => it.pairs().any(pair => pair.verdict == verdict)) >= 25
+  }
+
+  expect cases.count(it => not it.too_short().is_empty()) >= 25
+  expect cases.count(it => it.pairs().any(pair => pair.a.text == pair.b.text)) >= 10
+  expect cases.count(
+    it => it.pairs().any(pair => 100 * pair.shared == it.settings.threshold * pair.total)
+  ) >= 5
+}
