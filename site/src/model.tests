@@ -12,6 +12,10 @@ pub fn Memo.name(self) -> Text { "{@id}. Memo {@id}" }
 
 pub data Case { memos: List<Memo>, settings: Settings }
 
+// A page takes a second or two to try, so its tests use only the first few piles. Raise this for a
+// longer search.
+pub const page_seeds = 16
+
 // Each word's spelling, and another way to type it.
 const vocabulary: List<(Text, Text)> = [
   ("red", "RED"),
@@ -50,7 +54,7 @@ pub fn drawn_case(seed: Int) -> Case {
   Case { memos, settings: drawn_settings(edit rng) }
 }
 
-pub fn drawn_settings(edit rng: Rng) -> Settings {
+fn drawn_settings(edit rng: Rng) -> Settings {
   is_extreme = rng.chance(0.2)
   Settings {
     phrase_length: rng.between(1, if is_extreme { 8 } else { 3 }),
@@ -173,6 +177,24 @@ pub fn Case.pairs(self) -> List<Judged> {
   compared.flat_map(b => compared.filter(a => a.id < b.id).map(a => @judge(a, b)))
 }
 
+// How often a pair with these counts would meet in a bucket, in the page's words.
+pub fn Case.chance(self, shared: Int, total: Int) -> Text {
+  if shared == 0 { return "0%" }
+  if shared == total { return "100%" }
+
+  var agrees = 1.0, misses = 1.0
+  for _ in 0..@settings.banding.size { agrees *= F64(shared) / F64(total) }
+  for _ in 0..@settings.banding.bands { misses *= 1.0 - agrees }
+  percent = 100.0 * (1.0 - misses)
+  if percent < 1.0 {
+    "under 1%"
+  } else if percent > 99.0 {
+    "over 99%"
+  } else {
+    "{percent.to_fixed(0)}%"
+  }
+}
+
 // The pairs in which `a` stays and `b` goes. Each memo that stays takes away all of its copies.
 pub fn Case.thinned(self) -> List<Judged> {
   var left = @compared(), losses = List<Judged>()
@@ -200,15 +222,26 @@ pub fn Case.reachable(self, start: Memo) -> List<Memo> {
 }
 
 // Otherwise the tests that use them could pass without trying much.
-test "the drawn piles often have each kind of pair, and memos that are too short" {
-  cases = List.filled_by(100, seed => drawn_case(seed))
+test "the piles that the page gets have each kind of pair, exact copies, ties and short memos" {
+  cases = List.filled_by(page_seeds, seed => drawn_case(seed))
   for verdict in ["Near duplicate", "Missed pair", "False lead", "Rightly passed over"] {
-    expect cases.count(it => it.pairs().any(pair => pair.verdict == verdict)) >= 25
+    expect cases.count(it => it.pairs().any(pair => pair.verdict == verdict)) >= page_seeds / 4
   }
 
-  expect cases.count(it => not it.too_short().is_empty()) >= 25
-  expect cases.count(it => it.pairs().any(pair => pair.a.text == pair.b.text)) >= 10
-  expect cases.count(
+  expect cases.count(it => not it.too_short().is_empty()) >= page_seeds / 4
+  expect cases.any(it => it.pairs().any(pair => pair.a.text == pair.b.text))
+  expect cases.any(
     it => it.pairs().any(pair => 100 * pair.shared == it.settings.threshold * pair.total)
-  ) >= 5
+  )
+}
+
+// Moves the page's sliders to other settings, and returns the case that it should then show.
+pub fn Case.turn_dials(self, tab: BrowserTab, seed: Int) -> Case {
+  var rng = random.stream(seed, 1)
+  settings = Settings { ..drawn_settings(edit rng), draw: @settings.draw }
+  tab.type("Threshold", "{settings.threshold}")
+  tab.type("Words in a phrase", "{settings.phrase_length}")
+  tab.type("Bands", "{settings.banding.bands}")
+  tab.type("Numbers in a band", "{settings.banding.size}")
+  Case { memos: @memos, settings }
 }
