@@ -177,6 +177,14 @@ pub fn Case.pairs(self) -> List<Judged> {
   compared.flat_map(b => compared.filter(a => a.id < b.id).map(a => @judge(a, b)))
 }
 
+// The three counts that stay beside every screen.
+pub fn Case.scores(self) -> List<Text> {
+  pairs = @pairs()
+  ["Near duplicate", "Missed pair", "False lead"].map(verdict => {
+    "{pairs.count(it => it.verdict == verdict)}"
+  })
+}
+
 // How often a pair with these counts would meet in a bucket, in the page's words.
 pub fn Case.chance(self, shared: Int, total: Int) -> Text {
   if shared == 0 { return "0%" }

@@ -28,11 +28,7 @@ fn most_alike_first(pairs: [Judged]) -> List<Judged> { pairs.sorted_by(it => -it
 
 fn expect_results(tab: BrowserTab, drawn: Case) {
   pairs = drawn.pairs()
-  counts = ["Near duplicate", "Missed pair", "False lead"].map(verdict => {
-    "{pairs.count(it => it.verdict == verdict)}"
-  })
-
-  expect tab.texts(css(".running b")) == counts
+  expect tab.texts(css(".running b")) == drawn.scores()
   expect tab.texts(css(".too-short b")) == drawn.too_short().map(memo => memo.name())
   if pairs.is_empty() {
     expect tab.count(css(".score, .cluster, .losses, .pair-table")) == 0
@@ -40,7 +36,7 @@ fn expect_results(tab: BrowserTab, drawn: Case) {
   }
 
   leads = pairs.count(it => it.buckets() > 0)
-  expect tab.texts(css(".score b")) == counts
+  expect tab.texts(css(".score b")) == drawn.scores()
   expect tab.texts(css(".scoreboard h2"))
     == ["The buckets picked {leads} of {pairs.size.with_noun("pair", "pairs")} for a closer look"]
   expect tab.texts(css(".pair-table tbody td"))

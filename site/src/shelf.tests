@@ -1,4 +1,6 @@
+import random
 import test_tabs { BrowserTab, css, open_tab }
+import ./model { Case, Memo, drawn_case, page_seeds }
 
 with test_tabs
 
@@ -57,4 +59,40 @@ test "a memo that she has edited isn't replaced along with the others" {
   tab.type("Paste documents, with a line of --- between them", "More of them")
   tab.click("Add 1 document")
   expect titles(tab) == ["24. Margin note", "25. More of them"]
+}
+
+fn expect_cards(tab: BrowserTab, drawn: Case) {
+  expect titles(tab) == drawn.memos.map(memo => memo.name())
+  expect tab.texts(css(".cards p")).map(text => text.words().list().join(" "))
+    == drawn.memos.map(memo => memo.text.words().list().join(" "))
+  expect tab.texts(css(".cards small")) == drawn.memos.map(memo => {
+    count = drawn.phrases(memo).size
+    if count == 0 { "Too short to compare" } else { count.with_noun("phrase", "phrases") }
+  })
+
+  expect tab.texts(css(".running b")) == drawn.scores()
+}
+
+test "removing one document, editing another and undoing match the plain model" {
+  set_time_limit(120s)
+  seed = each(0..page_seeds)
+  var drawn = drawn_case(seed), rng = random.new(seed)
+  tab = drawn.open("/?show=documents")
+  expect_cards(tab, drawn)
+
+  removed = drawn.memos.remove(rng.below(drawn.memos.size))
+  tab.click("Remove {removed.name()}")
+  expect_cards(tab, drawn)
+
+  at = rng.below(drawn.memos.size)
+  drawn.memos[at] = Memo { ..removed, id: drawn.memos[at].id }
+  tab.click("Edit {drawn.memos[at].name()}")
+  tab.type("Text", removed.text)
+  tab.click("Save")
+  expect_cards(tab, drawn)
+
+  drawn.memos = (drawn.memos + [removed]).sorted_by(memo => memo.id)
+  tab.click("Undo")
+  tab.reload()
+  expect_cards(tab, drawn)
 }
