@@ -70,7 +70,8 @@ pub fn regrouping(first: [u32], second: [u32], banding: Banding) -> Banding? {
   require first.size == second.size == banding.scramblings()
   claim if result is some(other) {
     other.scramblings() == banding.scramblings()
-      and shared_bands(first, second, other).is_empty() != shared_bands(first, second, banding).is_empty()
+      and shared_bands(first, second, other).is_empty()
+        != shared_bands(first, second, banding).is_empty()
   }
 
   is_apart = shared_bands(first, second, banding).is_empty()

@@ -1,5 +1,5 @@
 import random
-import test_tabs { BrowserTab, css, open_tab }
+import test_tabs { BrowserTab, TabStorageArea, css, open_tab, wait }
 import ./model { Case, Memo, drawn_case, page_seeds }
 
 with test_tabs
@@ -95,4 +95,23 @@ test "removing one document, editing another and undoing match the plain model" 
   tab.click("Undo")
   tab.reload()
   expect_cards(tab, drawn)
+}
+
+fn saved_in(tab: BrowserTab, area: TabStorageArea) -> Text {
+  tab.stored_keys(area).filter_map(key => tab.stored(area, key)).join("\n")
+}
+
+test "a document is saved for this tab alone, and removing all erases it" {
+  tab = open_tab("/?show=documents")
+  tab.type("Paste documents, with a line of --- between them", "The source is Deepwater")
+  wait(5s)
+  expect not saved_in(tab, :local).contains("Deepwater")
+  tab.click("Add 1 document")
+  wait(5s)
+  expect saved_in(tab, :session).contains("Deepwater")
+  expect not saved_in(tab, :local).contains("Deepwater")
+
+  tab.click("Remove all")
+  wait(5s)
+  for area in TabStorageArea.all { expect not saved_in(tab, area).contains("Deepwater") }
 }
