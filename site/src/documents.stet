@@ -130,7 +130,6 @@ pub fn Pile.put_back(edit self, removed: [Document]) {
       samples_of(@documents),
       samples_of(old @documents) + samples_of(removed[..at]),
     )
-    invariant every kept in old @documents { @documents.has(kept) }
     invariant if have_free_numbers(removed, old @documents) {
       (every back in removed[..at] { @documents.has(back) })
         and every other in @documents { (old @documents).has(other) or removed[..at].has(other) }

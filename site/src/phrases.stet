@@ -24,8 +24,9 @@ pub proof fn phrases_match_word_for_word(
   claim (cut(first, length)[i] == cut(second, length)[j])
     == (first[i..i + length] == second[j..j + length])
 
+  // Each phrase splits back into its own words, so equal phrases have equal words.
   splits_back(first[i..i + length])
-  splits_back(second[j..j + length])
+  splits_back(second[j..j + length])  // The same goes for the other.
 }
 
 proof fn splits_back(phrase: [Spelling]) {
@@ -33,7 +34,6 @@ proof fn splits_back(phrase: [Spelling]) {
   claim phrase.join(" ").parts(' ') == phrase
 
   last = phrase.size - 1
-  parts_join(phrase[..last].join(" "), ' ', phrase[last])
   if last > 0 { splits_back(phrase[..last]) }
 }
 

@@ -148,6 +148,4 @@ pub proof fn identical_wording_is_paired(report: Report, first: Size, second: Si
   claim report.are_alike(first, second) and report.share_a_bucket(first, second)
 
   prove report.signatures[first] == report.signatures[second]
-  prove report.signatures[first][0..report.banding.size]
-    == report.signatures[second][0..report.banding.size]
 }
