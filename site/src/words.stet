@@ -42,7 +42,11 @@ pub fn find_words(text: Str) -> List<Word> {
   words
 }
 
-pub fn wording(text: Str) -> List<Spelling> { find_words(text).map(word => word.spelling) }
+pub fn wording(text: Str) -> List<Spelling> {
+  claim result == find_words(text).map(word => word.spelling)
+
+  find_words(text).map(word => word.spelling)
+}
 
 // A word starts at a letter or a digit, and never takes in a space or a symbol. It doesn't stop
 // while there's another letter or digit, except in or before a script that has no spaces.
@@ -159,6 +163,7 @@ fn stands_alone(char: Char) -> Bool {
 
 fn spelling_of(word: Str) -> Spelling {
   require not word.bytes.has(' ')
+  claim if word.is_ascii() { result == word.lower_ascii() }
 
   if word.is_ascii() { return word.lower_ascii() }
 
