@@ -81,7 +81,7 @@ proof fn has_no_space(text: Str, start: Size, end: Size) {
 }
 
 fn end_of_word(text: Str, start: Size) -> Size {
-  require text.is_boundary(start) and is_word_part(character_at(text, start))
+  proved require text.is_boundary(start) and is_word_part(character_at(text, start))
   claim is_whole_word(text, start, result)
 
   first = character_at(text, start)
@@ -90,22 +90,24 @@ fn end_of_word(text: Str, start: Size) -> Size {
     invariant start < end and text.is_boundary(end) and has_no_gap(text, start, end)
 
     char = character_at(text, end)
-    next = end + char.utf8_size()
-    if not continues_word(first, text[..end], char, text[next..]) { break }
-    end = next
+    if not continues_word(first, char, text, end) { break }
+    end += char.utf8_size()
   }
 
   end
 }
 
-// Whether `char` belongs to the word that began with `first`, given the text on each side of it.
-fn continues_word(first: Char, before: Str, char: Char, after: Str) -> Bool {
+// Whether `char`, which is at `at` in the text, belongs to the word that began with `first`.
+fn continues_word(first: Char, char: Char, text: Str, at: Size) -> Bool {
+  proved require at < text.size and text.is_boundary(at) and char == character_at(text, at)
+
   if is_invisible(char) or is_accent(char) { return true }
   if stands_alone(first) { return false }
 
   match char {
-    '\'' | '’' => can_join(first_visible(after))
-    '.' | ',' => last_visible(before).is_digit() and first_visible(after).is_digit()
+    '\'' | '’' => can_join(first_visible(text[at + char.utf8_size()..]))
+    '.' | ',' => last_visible(text[..at]).is_digit()
+      and first_visible(text[at + char.utf8_size()..]).is_digit()
     else => can_join(char)
   }
 }
@@ -115,6 +117,8 @@ fn character_at(text: Str, at: Size) -> Char {
   require text.is_boundary(at)
   claim if at < text.size { Int(result) == utf8_point(text, at) }
 
+  // Most characters are one byte, and slicing the text for each of them is slow in a browser.
+  if at < text.size and text[at] < 128 { return Char(text[at]) }
   var rest = text[at..]
   rest.next_char() else ' '
 }
@@ -162,7 +166,7 @@ fn stands_alone(char: Char) -> Bool {
 }
 
 fn spelling_of(word: Str) -> Spelling {
-  require not word.bytes.has(' ')
+  proved require not word.bytes.has(' ')
   claim if word.is_ascii() { result == word.lower_ascii() }
 
   if word.is_ascii() { return word.lower_ascii() }
