@@ -18,7 +18,7 @@ It's written in Stet, whose pages are experimental. It has only been tried in Ch
 
 ## What its words mean
 
-- **Wording** is a document's words in order. Capitals, spacing, punctuation and symbols aren't part of it, so `$500` and `-€500` are the same word, though "Compare every character" shows the difference. An apostrophe or a number's separator inside a word does count. In Chinese, Japanese, Thai and other scripts without spaces, each character is a word.
+- **Wording** is a document's words in order. Capitals, spacing, punctuation and symbols aren't part of it, so `$500` and `-€500` are the same word, though "Compare every character" shows the difference. Fractions and raised digits, such as ½ and ², are symbols too. An apostrophe inside a word does count, and so does a period or comma between two of the digits 0 to 9. Invisible characters, such as soft hyphens, don't. Capitals follow Unicode's default rules, which don't pair Turkish ı with I. In Chinese, Japanese, Thai, Lao, Khmer and Burmese, each character is a word.
 - **The threshold** is a percentage: the phrases that both documents have, out of those that either has. A repeated phrase counts once, and a tie meets the threshold. The exact check shows how many shared phrases that takes.
 - A pair that meets the threshold is a **near duplicate** if it shared a bucket, and a **missed pair** if it didn't. One that shared a bucket and falls short is a **false lead**.
 - A document is **too short** if it has fewer words than one phrase. It has no signature, so it's never paired, even with a copy of itself.
@@ -29,21 +29,32 @@ A pile holds up to 100 documents of 40 KB each. With both limits reached, cuttin
 
 These are proved, for any documents and settings, of every call that returns.
 
-| Rule | Where, in site/src |
-|-|-|
-| Documents with identical wording get identical signatures, share a bucket in every band, and are called near duplicates, unless they're too short. | report.stet |
-| A pair is called a near duplicate or a missed pair exactly when its true count of shared phrases meets the threshold. The hashes have no part in that count. | report.stet, phrases.stet |
-| Every document is either compared or listed as too short, and only its number of words decides which. Every pair of the compared ones is judged once. | corpus.stet, report.stet |
-| A signature has the smallest phrase number under each scrambling, and two documents share a bucket exactly when a whole band agrees. | signatures.stet, buckets.stet |
-| A pair's rounded percentage is never on the wrong side of the threshold. | phrases.stet |
-| Thinning sets a document aside only if it keeps another that meets the threshold with it. | thinning.stet |
+| Rule | Where, in site/src | Where the proof stops |
+|-|-|-|
+| Every letter and digit of a text is in a word. Words come in order, never take in a space or a symbol, and don't part between two letters except at a script without spaces. Finding them can't panic. | words.stet | Beyond ASCII, which characters are letters and how a word is spelled are only tested. So is which apostrophes, periods and commas stay in a word. |
+| No word's spelling has a space in it, and two phrases match exactly when they match word for word. | words.stet, phrases.stet | |
+| Documents with identical wording get identical signatures, share a bucket in every band, and are called near duplicates, unless they're too short. | report.stet | That a retyped copy has identical wording is only tested. |
+| A pair is called a near duplicate or a missed pair exactly when its true count of shared phrases meets the threshold. The hashes have no part in that count. | report.stet, phrases.stet | |
+| Every document is either compared or listed as too short, and only its number of words decides which. Every pair of the compared ones is judged once. | corpus.stet, report.stet | |
+| A signature has the smallest phrase number under each scrambling, and two documents share a bucket exactly when a whole band agrees. | signatures.stet, buckets.stet | The hashes themselves, and that they're fair enough for the odds to be right, are only tested. |
+| A pair's percentage is rounded down, and is never on the wrong side of the threshold. | phrases.stet | |
+| Thinning sets a document aside exactly when it's a near duplicate of an earlier one that's kept, and names the first of those. A missed pair sets nothing aside, and no two compared documents that are kept have identical wording. | thinning.stet | |
+| Adding, editing, removing and undoing leave every other document as it was, with its number. A change is refused only for lack of room or a text that's too long, and then nothing changes. Undo brings back every removed title and text, with their numbers if all of those are still free. | documents.stet | That each button asks for the right change is only tested. |
+| A followed pair has the same counts, outcome, phrases and signatures as it has in the results. Its highlighted and plain passages make up each document's whole text. | trace.stet | Which words are highlighted is only tested. |
+| Bands that are suggested would reverse whether the pair shares a bucket. | buckets.stet | That some are found, and are the closest, is only tested. |
 
-The rest is only tested:
+The compiler also checks that the page's code can't use Http or load from an address, and that only desk.stet can save (package.stet). That doesn't cover links or style sheets. That it saves for the tab alone, and that "Remove all" erases, are tested.
 
-- Finding the words in a text, which all of those rules rest on.
-- That the scramblings are fair, so that the odds are right, and that thinning does set the copies aside.
-- The highlighted passages, the clusters, the suggested bands, and reading a paste.
-- All that the page draws and does. Page tests read back its figures, lists and drawings. The expected figures for the memos came from a separate Python version of the method, which isn't in the project.
+A saved pile and saved settings are checked as they're read: at most 100 documents, numbered in order, and each setting within its slider's range.
+
+No proof covers what the page draws, the clusters or reading a paste. The tests that go beyond fixed examples are these:
+
+- **Words** are compared with a plain model, on drawn text and on every short run of each kind of character. Every character up to U+1FFFF is also tried alone, apart from the invisible ones and two voicing marks.
+- **Highlights** mark as few words as possible, on drawn pairs. Past 500 changed words the diff library may mark more than it needs to, and just one such pair is tested.
+- **model.tests** is a plain version of the whole method, which shares no logic with the page. Signatures, outcomes, thinning and clusters are compared with it on drawn piles and settings.
+- **The page** is compared with that model on 16 drawn piles of up to 8 documents: the results and their download, the four stages of a pair, and removing, editing and undoing. Raise `page_seeds` for a longer search.
+
+The odds curve, the words' shading, the ticks of a scrambling and reading a paste have fixed examples only. The expected figures for the made-up memos came from a separate Python version of the method, which isn't in the project.
 
 ## Stet's parts
 
