@@ -17,6 +17,21 @@ test "a removal can be undone, without undoing what was done since" {
   expect titles(tab)[..2] == ["1. First draft", "2. Bridge inspection, as released"]
 }
 
+test "an undo that has no room can be tried again, once she has made some" {
+  tab = open_tab("/?show=documents")
+  tab.paste("Paste documents, with a line of --- between them", "Mine\n---\n".repeat(77))
+  tab.click("Add 77 documents")
+  tab.click("Remove all")
+  tab.click("Add the made-up memos")
+  tab.click("Undo")
+  expect titles(tab).size == 24
+
+  wait(1h)
+  tab.click("Remove 24. Margin note")
+  tab.click("Try again")
+  expect titles(tab).count(title => title.ends_with("Mine")) == 77
+}
+
 test "the pile can be emptied, and the memos brought back once" {
   tab = open_tab("/?show=documents")
   expect not tab.is_visible("Add the made-up memos")
