@@ -130,3 +130,35 @@ test "a document is saved for this tab alone, and removing all erases it" {
   wait(5s)
   for area in TabStorageArea.all { expect not saved_in(tab, area).contains("Deepwater") }
 }
+
+fn add_numbered(tab: BrowserTab, word: Str, count: Size) {
+  texts = List.filled_by(count, n => "{word} {n}")
+  tab.paste("Paste documents, with a line of --- between them", texts.join("\n---\n"))
+  tab.click(css(".intake .primary"))
+}
+
+// She removes some documents, fills their place, and asks for them back. `excess` is how many the
+// pile would then have beyond its limit.
+test "documents that she asks to have back stay on offer until they fit, and come back once" {
+  set_time_limit(120s)
+  (removed, excess) = (each(1, 3, 100), each(0, 1, 3))
+  if excess > removed { return }
+
+  tab = open_tab("/?show=documents")
+  add_numbered(tab, "Old", removed)
+  tab.click(if removed == 1 { "Remove 1. Old 0" } else { "Remove all" })
+  if removed - excess < 100 { add_numbered(tab, "New", 100 - removed + excess) }
+  tab.click("Undo")
+  for n in 0..excess {
+    expect not titles(tab).any(title => title.contains("Old"))
+    tab.click("Remove {n + 1}. New {n}")
+    wait(1h)
+    tab.click("Try again")
+  }
+
+  expect not tab.is_visible("Try again")
+  tab.reload()
+  staying = List.filled_by(100 - removed, n => "New {excess + n}")
+  expect tab.texts(css(".cards p")).sorted()
+    == (staying + List.filled_by(removed, n => "Old {n}")).sorted()
+}
