@@ -41,8 +41,18 @@ action remove(unwanted: List<Document>) {
     else => "{unwanted.size} documents"
   }
 
-  if await toasts.show_with_button("Removed {what}.", "Undo") {
-    desk.put_back(unwanted) catch refusal { toasts.show(refusal.explain(), kind: :error) }
+  if await toasts.show_with_button("Removed {what}.", "Undo") { await bring_back(unwanted, what) }
+}
+
+// These may be her only copies, so they stay on offer until they fit or she dismisses the notice.
+fn bring_back(removed: List<Document>, what: Text) {
+  loop {
+    desk.put_back(removed) catch refusal {
+      notice = "Make room to bring back {what}. {refusal.explain()}"
+      if await toasts.show_with_button(notice, "Try again", kind: :error, duration: 0s) { continue }
+    }
+
+    return
   }
 }
 
