@@ -39,6 +39,13 @@ test "a paste that's half done waits while another screen is shown" {
   expect tab.value(paste_box) == "Half a thought"
 }
 
+test "a reload asks before it loses a paste that's half done" {
+  tab = open_tab("/?show=documents")
+  tab.type(paste_box, "Half a thought")
+  tab.reload()
+  expect tab.browser_messages() == ["Leave site?"]
+}
+
 test "a paste that's refused stays in the box, and the memos stay in the pile" {
   tab = open_tab("/?show=documents")
   too_many = "memo\n---\n".repeat(101)

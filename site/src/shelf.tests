@@ -57,6 +57,19 @@ test "an edit changes the results, and a canceled one is forgotten" {
   expect tab.texts(css(".too-short b")) == ["7. Withdrawn", "23. Sticky note", "24. Margin note"]
 }
 
+test "Escape asks before it throws an edit away" {
+  tab = open_tab("/?show=documents")
+  tab.click("Edit 24. Margin note")
+  tab.type("Text", "An hour of corrections")
+  tab.press("escape")
+  tab.click("Keep editing")
+  expect tab.value("Text") == "An hour of corrections"
+
+  tab.press("escape")
+  tab.click("Discard")
+  expect tab.count(css("dialog")) == 0 and tab.texts(css(".cards p")).last() == "Approved."
+}
+
 test "an edit that's too long stays in its dialog" {
   tab = open_tab("/?show=documents")
   tab.click("Edit 24. Margin note")
