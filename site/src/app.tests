@@ -111,3 +111,40 @@ test "nothing that's clicked or typed at random breaks the page" {
   tab.click(each("Results", "Follow a pair", "Documents"))
   tab.run_random_steps(40)
 }
+
+type Work = paste | added_paste | unsaved_pile | undo | undo_without_room | saved_edit
+
+test "a reload asks first, on any screen, just when it would lose something of hers" {
+  set_time_limit(120s)
+  (work, screen) = (each(Work.all), each("Follow a pair", "Documents"))
+  box = "Paste documents, with a line of --- between them"
+  tab = open_tab("/?show=documents")
+  match work {
+    :paste => tab.paste(box, "Mine")
+    :added_paste | :unsaved_pile => {
+      tab.set_storage_full(work == :unsaved_pile)
+      tab.paste(box, "Mine")
+      tab.click("Add 1 document")
+    }
+    :undo | :undo_without_room => {
+      tab.click("Remove all")
+      tab.paste(box, "Mine\n---\n".repeat(77))
+      tab.click("Add 77 documents")
+      tab.click("Undo")
+      if work == :undo {
+        tab.click("Remove 77. Mine")
+        tab.click("Try again")
+      }
+    }
+    :saved_edit => {
+      tab.click("Edit 24. Margin note")
+      tab.type("Text", "Mine")
+      tab.click("Save")
+    }
+  }
+
+  tab.click(screen)
+  tab.reload()
+  is_at_risk = work is :paste | :unsaved_pile | :undo_without_room
+  expect tab.browser_messages() == if is_at_risk { ["Leave site?"] } else { [] }
+}
