@@ -1,8 +1,11 @@
 // Shows a reporter how MinHash pairs up nearly identical documents, and where it goes wrong.
+import browser
+import widgets/dialog
 import widgets/toasts
 import ./desk
 import ./dials { Dials }
 import ./following { Following }
+import ./intake
 import ./parts
 import ./results { Results }
 import ./shelf { Shelf }
@@ -12,6 +15,14 @@ table Screen | label: Str {
   results    | "Results"
   pair       | "Follow a pair"
   documents  | "Documents"
+}
+
+// These are only in memory. They outlast a move to another screen, so only a reload or closing the
+// tab asks, which `router.ask_before_leaving` can't be limited to.
+task guard_unsaved_work {
+  run while intake.has_paste or desk.is_pile_unsaved or shelf.is_undo_waiting
+
+  window.on_beforeunload(event => event.prevent_default())
 }
 
 // The screen is in the query and not the path, so that any host of static files can serve the page.
@@ -32,6 +43,7 @@ view Page(
       }
     </main>
     <toasts.ToastList/>
+    <dialog.ConfirmDialog/>
   </div>
 }
 

@@ -11,6 +11,7 @@ live saved_pile = storage.slot("pile", pile_of_memos(), area: :session)
 live saved_settings = storage.slot("settings", Settings {}, area: :session)
 
 pub live pile = @saved_pile.value
+pub live is_pile_unsaved = @saved_pile.has_failed
 pub live chosen = @saved_settings.value
 
 // This is a value of its own so that the other settings don't make the corpus again.

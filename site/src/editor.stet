@@ -1,4 +1,5 @@
 // A dialog for changing a document, to see what an edit does to its pairs.
+import router
 import widgets/dialog
 import ./desk
 import ./documents { Document, Sample }
@@ -8,6 +9,20 @@ pub view Editor(document: Document, on.close) {
   var title = document.title
   var text = document.text
   var problem: Text? = none
+
+  live is_changed = @title != document.title or @text != document.text
+
+  task guard_changes {
+    run while @is_changed
+
+    await router.ask_before_leaving("Leave without saving your changes?")
+  }
+
+  action escape() {
+    skip if running
+
+    if not @is_changed or await agrees_to_discard() { await on.close() }
+  }
 
   fn save() {
     new_title = if @title.is_blank() { samples.title_for(@text) } else { @title.trim() }
@@ -20,7 +35,7 @@ pub view Editor(document: Document, on.close) {
   }
 
   // A stray click outside this kind of dialog doesn't throw the edit away.
-  <dialog.AlertDialog class="editor" aria-label="Edit document {document.id}" on.close={on.close()}>
+  <dialog.AlertDialog class="editor" aria-label="Edit document {document.id}" on.close={escape()}>
     <form on.submit={save()}>
       <h2>"Edit document {document.id}"</h2>
       <label>"Title" <input maxlength="80" value={edit @title}/></label>
@@ -32,4 +47,13 @@ pub view Editor(document: Document, on.close) {
       </footer>
     </form>
   </dialog.AlertDialog>
+}
+
+fn agrees_to_discard() -> Bool {
+  await dialog.confirm(
+    "Discard your changes?",
+    accept: "Discard",
+    decline: "Keep editing",
+    is_destructive: true,
+  )
 }

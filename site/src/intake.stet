@@ -12,6 +12,8 @@ var replaces_memos = true
 
 var problem: Text? = none
 
+pub live has_paste = not @pasted.is_blank()
+
 pub view Intake() {
   live waiting = samples.from_paste(@pasted)
 

@@ -7,6 +7,8 @@ import ./editor { Editor }
 import ./intake { Intake }
 import ./samples
 
+pub live is_undo_waiting = bring_back.running
+
 pub view Shelf() {
   live all = desk.pile.documents
 
@@ -41,11 +43,13 @@ action remove(unwanted: List<Document>) {
     else => "{unwanted.size} documents"
   }
 
-  if await toasts.show_with_button("Removed {what}.", "Undo") { await bring_back(unwanted, what) }
+  if await toasts.show_with_button("Removed {what}.", "Undo") { bring_back(unwanted, what) }
 }
 
 // These may be her only copies, so they stay on offer until they fit or she dismisses the notice.
-fn bring_back(removed: List<Document>, what: Text) {
+action bring_back(removed: List<Document>, what: Text) {
+  overlap if running
+
   loop {
     desk.put_back(removed) catch refusal {
       notice = "Make room to bring back {what}. {refusal.explain()}"
