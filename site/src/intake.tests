@@ -77,3 +77,16 @@ test "a file that's too long, or isn't text, is refused by name" {
   expect tab.texts(css("form .alert")) == ["Nothing was added. “bad.pdf” {reason}"]
   expect titles(tab).size == 24
 }
+
+test "a file in UTF-16 or RTF isn't taken for plain text" {
+  bytes = each(
+    "Shred the boxes".bytes.flat_map(byte => [byte, u8(0)]),
+    concat([`{\rtf1\ansi{\fonttbl\f0\fswiss Helvetica;}\f0\fs24 Shred the boxes}`]),
+  )
+
+  tab = open_tab("/?show=documents")
+  tab.add_file("memo", "text/plain", bytes)
+  tab.drop_files(css(".drop-zone"), ["memo"])
+  expect tab.texts(css("form .alert"))
+    == ["Nothing was added. “memo” isn't plain UTF-8 text, so copy its words and paste them."]
+}
