@@ -90,3 +90,34 @@ test "a file in UTF-16 or RTF isn't taken for plain text" {
   expect tab.texts(css("form .alert"))
     == ["Nothing was added. “memo” isn't plain UTF-8 text, so copy its words and paste them."]
 }
+
+type Format = utf8 | marked_utf8 | utf16_little | utf16_big | utf32 | rtf | pdf | html | bare_html
+
+fn saved_as(format: Format, text: Str) -> List<u8> {
+  match format {
+    :utf8 => concat([text])
+    :marked_utf8 => concat(["\u{feff}{text}"])
+    :utf16_little => text.to_utf16().flat_map(unit => [u8.wrap(unit), u8(unit >> 8)])
+    :utf16_big => text.to_utf16().flat_map(unit => [u8(unit >> 8), u8.wrap(unit)])
+    :utf32 => text.to_utf16().flat_map(unit => [u8.wrap(unit), u8(unit >> 8), 0, 0])
+    :rtf => concat([`{\rtf1\ansi\pard `, text, "\}"])
+    :pdf => concat(["%PDF-1.3\n1 0 obj\nstream\nBT ({text}) Tj ET\nendstream\nendobj\n%%EOF"])
+    :html => concat(["\u{feff}\r\n<!DOCTYPE html>\n<title>Memo</title><p>{text}</p>"])
+    :bare_html => concat([`<html xmlns:w="urn:word"><body>`, text, "</body></html>"])
+  }
+}
+
+test "a file's document is the text that its author wrote, or else the file is refused" {
+  set_time_limit(120s)
+  format = each(Format.all)
+  text = each("Shred the boxes", "Мост закрыт", `Send it as %PDF-1.4, not <html> or {\rtf1}`)
+
+  tab = open_tab("/?show=documents")
+  tab.add_file("memo", "text/plain", saved_as(format, text))
+  tab.drop_files(css(".drop-zone"), ["memo"])
+  if format is :utf8 | :marked_utf8 {
+    expect tab.texts(css(".cards p")) == [text]
+  } else {
+    expect titles(tab).size == 24 and tab.has_text(css("form .alert"), "isn't plain UTF-8 text")
+  }
+}
