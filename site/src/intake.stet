@@ -83,14 +83,18 @@ action add_files(files: List<File>) {
       return
     }
 
-    text = await Files.read_text(file) else {
+    sample = await plain_sample(file) else {
       @problem =
         "Nothing was added. “{title}” isn't plain UTF-8 text, so copy its words and paste them."
       return
     }
 
-    added.push(Sample { title, text })
+    added.push(sample)
   }
 
   _ = add(added)
+}
+
+fn plain_sample(file: File) -> Sample? {
+  samples.from_file(Files.name(file), try await Files.read_text(file))
 }

@@ -1,8 +1,11 @@
-// Where documents come from: a paste, or the made-up memos.
+// Where documents come from: a paste, a file, or the made-up memos.
 import unicode
 import ./documents { Sample }
 
 const max_title_length = 48
+
+// How a file of RTF, PDF or HTML begins, in lower case.
+const markup_starts: List<Text> = [`{\rtf`, "%pdf-", "<!doctype html", "<html"]
 
 const memo_file: Str = embed "memos.txt"
 
@@ -15,6 +18,14 @@ pub const memos: List<Sample> = split(memo_file).map(part => {
 // Each document in a paste is named after its first line, which stays in its text.
 pub fn from_paste(pasted: Str) -> List<Sample> {
   split(pasted).map(text => Sample { title: title_for(text), text })
+}
+
+// Returns none for a file that reads as UTF-8 but isn't plain text. Formatting codes would count as
+// words, and so would each letter of UTF-16, which has zero bytes between them.
+pub fn from_file(name: Str, text: Str) -> Sample? {
+  lowered = unicode.trim(text).lower_ascii()
+  if text.has('\0') or markup_starts.any(start => lowered.starts_with(start)) { return none }
+  Sample { title: name, text }
 }
 
 pub fn title_for(text: Str) -> Text {
