@@ -10,6 +10,11 @@ test "differing words are marked on the side that has them" {
   expect marked(trace, :b) == "it is safe: [ordinary wear]"
 }
 
+test "a changed fraction or power is marked" {
+  trace = trace_of("Pay 1½ percent of 10³ dollars", "Pay 1¼ percent of 10⁶ dollars", 2)
+  expect marked(trace, :a) == "Pay 1[½] percent of 10[³] dollars"
+}
+
 test "no text is lost, and what isn't marked is the same on both sides" (
   a: List<Token>,
   b: List<Token>,

@@ -21,6 +21,10 @@ test "scripts without spaces are read a character at a time" {
   expect wording("Мост закрыт") == ["мост", "закрыт"]
 }
 
+test "the radicals that a PDF gives in place of Chinese characters are those characters" {
+  expect wording("\u{2f24}桥\u{2f42}件") == wording("大桥文件")
+}
+
 test "quotes and spaces beside such a character aren't part of the wording either" {
   expect wording("‘PDF’文件") == ["pdf", "文", "件"]
   expect wording("サーバーPC") == wording("サーバー PC")
