@@ -83,6 +83,9 @@ table Mark       | kind: Kind  | written: Str | spelled: Str {
   lao            | :lone       | "ກ"          | "ກ"
   khmer          | :lone       | "ក"          | "ក"
   myanmar        | :lone       | "က"          | "က"
+  half           | :lone       | "½"          | "1\u{2044}2"
+  squared        | :lone       | "²"          | "2"
+  radical        | :lone       | "\u{2f42}"   | "文"
   direction      | :invisible  | "\u{200e}"   | ""
   straight       | :apostrophe | "'"          | "'"
   comma          | :point      | ","          | ","
@@ -147,15 +150,21 @@ test "no word is lost from a document of the largest size" {
 }
 
 // The claims take it on trust which characters are letters, and what a word's spelling is.
-test "every letter and digit is a word in any encoding or case, and nothing else is" {
+test "every letter, number and radical is a word in any encoding or case, and nothing else is" {
   set_time_limit(120s)
+  radicals = [(0x2e80, 0x2e99), (0x2e9b, 0x2ef3), (0x2f00, 0x2fd5)]  // From Unicode's PropList.txt.
   for code in 0..0x20000 {
     char = Char.of(u32(code)) else continue
     if unicode.is_default_ignorable(char) or char is '\u{ff9e}' | '\u{ff9f}' { continue }
 
     category = unicode.category(char).label
     found = wording("{char}")
-    expect (char, found.size) == (char, Int(category.starts_with("L") or category is "Nd" | "Nl"))
+    is_radical = radicals.any(((first, last)) => first <= code <= last)
+    expect (char, found.size) == (char, Int(category[0] is 'L' | 'N' or is_radical))
+    if is_radical {
+      expect (char, wording(unicode.nfkc("{char}"))) == (char, found)
+    }
+
     if found is [spelling] {
       expect not spelling.is_empty()
       for retyped in [unicode.nfd("{char}"), unicode.lower("{char}")] {
