@@ -49,7 +49,7 @@ pub fn wording(text: Str) -> List<Spelling> {
 }
 
 // A word starts at a letter or a digit, and never takes in a space or a symbol. It doesn't stop
-// while there's another letter or digit, except in or before a script that has no spaces.
+// while there's another letter or digit, except at a character that stands alone.
 spec fn is_whole_word(text: Str, start: Size, end: Size) -> Bool {
   start < end
     and text.is_boundary(start)
@@ -145,7 +145,19 @@ fn can_join(char: Char) -> Bool { is_word_part(char) and not stands_alone(char) 
 fn is_word_part(char: Char) -> Bool {
   claim if char <= '\u{7f}' { result == (char is 'a'..='z' | 'A'..='Z' | '0'..='9') }
 
-  unicode.is_word_char(char) and not is_accent(char) and not is_invisible(char)
+  (unicode.is_word_char(char) or is_figure_or_radical(char))
+    and not is_accent(char)
+    and not is_invisible(char)
+}
+
+// Unicode doesn't count these as digits or letters. But ½, ² and ① are figures, and a PDF often
+// gives a radical in place of the Chinese character that looks the same.
+fn is_figure_or_radical(char: Char) -> Bool {
+  char > '\u{7f}' and match unicode.category(char) {
+    :other_number => true
+    :other_symbol => unicode.script(char) == :han
+    else => false
+  }
 }
 
 // Unicode files the voicing marks of half-width Japanese as letters, but they act as accents.
@@ -156,9 +168,12 @@ fn is_accent(char: Char) -> Bool {
 // Text that's copied from a PDF often has soft hyphens and the like in the middle of its words.
 fn is_invisible(char: Char) -> Bool { char > '\u{7f}' and unicode.is_default_ignorable(char) }
 
-// These scripts have no spaces between words, so each of their characters counts as a word.
+// Some scripts have no spaces between words, so each of their characters counts as a word.
 fn stands_alone(char: Char) -> Bool {
   if char <= '\u{7f}' { return false }
+
+  // If a figure joined its neighbor, 10² would be spelled as 102.
+  if is_figure_or_radical(char) { return true }
 
   // These Japanese letters, such as the long vowel, belong to no one script.
   if char is 'ー' | 'ｰ' | '〆' | '〱'..='〵' | '〼' { return true }
