@@ -25,7 +25,7 @@ pub view Editor(document: Document, on.close) {
   }
 
   fn save() {
-    new_title = if @title.is_blank() { samples.title_for(@text) } else { @title.trim() }
+    new_title = if samples.looks_blank(@title) { samples.title_for(@text) } else { @title.trim() }
     desk.revise(document.id, Sample { title: new_title, text: @text }) catch refusal {
       @problem = refusal.explain()
       return

@@ -12,7 +12,7 @@ var replaces_memos = true
 
 var problem: Text? = none
 
-pub live has_paste = not @pasted.is_blank()
+pub live has_paste = not samples.looks_blank(@pasted)
 
 pub view Intake() {
   live waiting = samples.from_paste(@pasted)

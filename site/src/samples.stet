@@ -29,7 +29,7 @@ pub fn from_file(name: Str, text: Str) -> Sample? {
 }
 
 pub fn title_for(text: Str) -> Text {
-  first_line = unicode.trim(unicode.trim(text).cut('\n').0)
+  first_line = unicode.trim(trim_unseen(text).cut('\n').0)
   if first_line.is_empty() { "Untitled" } else { unicode.truncate(first_line, max_title_length) }
 }
 
@@ -38,8 +38,15 @@ pub fn title_for(text: Str) -> Text {
 fn split(pasted: Str) -> List<Text> {
   var parts: List<Text> = [""]
   for line in pasted.lines() {
-    if line.trim() == "---" { parts.push("") } else { parts[parts.size - 1].add("{line}\n") }
+    if trim_unseen(line) == "---" { parts.push("") } else { parts[parts.size - 1].add("{line}\n") }
   }
 
-  parts.map(part => Text(unicode.trim(part))).filter(part => not part.is_empty())
+  parts.map(part => Text(unicode.trim(part))).filter(part => not looks_blank(part))
+}
+
+pub fn looks_blank(text: Str) -> Bool { trim_unseen(text).is_empty() }
+
+// Copied text often has no-break spaces, direction marks and the like at the ends of its lines.
+fn trim_unseen(text: Str) -> Str {
+  unicode.trim_where(text, char => char.is_space() or unicode.is_default_ignorable(char))
 }

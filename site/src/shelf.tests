@@ -57,6 +57,14 @@ test "an edit changes the results, and a canceled one is forgotten" {
   expect tab.texts(css(".too-short b")) == ["7. Withdrawn", "23. Sticky note", "24. Margin note"]
 }
 
+test "a title that looks blank is replaced by the first line" {
+  tab = open_tab("/?show=documents")
+  tab.click("Edit 24. Margin note")
+  tab.type("Title", "\u{a0}\u{200b}")
+  tab.click("Save")
+  expect titles(tab).last() == "24. Approved."
+}
+
 test "Escape asks before it throws an edit away" {
   tab = open_tab("/?show=documents")
   tab.click("Edit 24. Margin note")
