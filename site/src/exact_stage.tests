@@ -1,4 +1,4 @@
-import test_tabs { css, open_tab }
+import test_tabs { BrowserTab, css, open_tab }
 
 with test_tabs
 
@@ -30,4 +30,44 @@ test "identical wording has no highlights, until every character is compared" {
     and tab.count(css("mark, ins")) == 0
   tab.click("Compare every character")
   expect tab.texts(css("ins")).join(" ").contains("SAFETY")
+}
+
+fn open_exact_check(first: Str, second: Str) -> BrowserTab {
+  tab = open_tab("/?show=documents")
+  tab.paste("Paste documents, with a line of --- between them", "{first}\n---\n{second}")
+  tab.click("Add 2 documents")
+  tab.visit("/?show=pair&a=1&b=2&stage=exact")
+  tab
+}
+
+test "a changed minus or currency sign lowers the share, and is all that's highlighted" {
+  (amount, tally, marks) = each(
+    ("-$500", "7 of 12 phrases shared (58%).", "-"),
+    ("€500", "6 of 12 phrases shared (50%).", "$ €"),
+  )
+
+  tab = open_exact_check(
+    "The fund closed the year at $500 after all fees",
+    "The fund closed the year at {amount} after all fees",
+  )
+  expect tab.texts(css(".tally b")) == [tally]
+  expect tab.texts(css("mark")).join(" ") == marks
+}
+
+test "a figure that lost its decimal point is highlighted" {
+  tab = open_exact_check(
+    "The lead level was .5 parts per billion",
+    "The lead level was 5 parts per billion",
+  )
+  expect tab.texts(css(".tally b")) == ["3 of 9 phrases shared (33%)."]
+  expect tab.texts(css("mark")) == [".5", "5"]
+}
+
+test "a hyphen in a name or a range isn't a minus, nor an abbreviation's period a decimal point" {
+  tab = open_exact_check(
+    "COVID-19 costs for 2025-2026 rose 5%-10%, says memo No.5",
+    "covid 19 costs for 2025 2026 rose 5 % 10 % says memo no 5",
+  )
+  expect tab.texts(css(".tally b")) == ["13 of 13 phrases shared (100%)."]
+  expect tab.is_visible("Only capitals, spacing, punctuation or symbols differ")
 }
