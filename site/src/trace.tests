@@ -15,6 +15,37 @@ test "a changed fraction or power is marked" {
   expect marked(trace, :a) == "Pay 1[½] percent of 10[³] dollars"
 }
 
+// Each amount is its minus, currency sign, figure and percent sign, any of which but the figure may
+// be empty.
+fn amounts() -> List<List<Text>> {
+  var all = List<List<Text>>()
+  for minus in ["", "-"] {
+    for currency in ["", "$", "€", "₨"] {
+      for figure in ["15", ".15", "1.5"] {
+        for percent in ["", "%"] { all.push([minus, currency, figure, percent]) }
+      }
+    }
+  }
+
+  all
+}
+
+test "different amounts never have identical wording, and just the parts that differ are marked" {
+  set_time_limit(120s)
+  (before, after) =
+    each(("", ""), ("It was ", "."), ("Net:", ", or 7"), ("in 2026 (", ")"), ("桥\n", "桥"))
+  for ours in amounts() {
+    for theirs in amounts() {
+      trace = trace_of("{before}{ours.join("")}{after}", "{before}{theirs.join("")}{after}", 1)
+      expect (ours, theirs, trace.has_identical_wording()) == (ours, theirs, ours == theirs)
+      for (side, own, other) in [(Side.a, ours, theirs), (Side.b, theirs, ours)] {
+        expect trace.passages(side).filter(it => it.differs).map(it => it.text).join("")
+          == own.filter(part => not other.has(part)).join("")
+      }
+    }
+  }
+}
+
 test "no text is lost, and what isn't marked is the same on both sides" (
   a: List<Token>,
   b: List<Token>,

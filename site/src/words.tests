@@ -58,42 +58,67 @@ test "retyping a text with other spacing and capitals keeps its wording" (text: 
   expect wording("\n {text.replace(" ", " \t ").upper_ascii()} !") == wording(text)
 }
 
-type Kind = letter | digit | lone | accent | invisible | apostrophe | point | gap
+type Kind =
+  | letter
+  | digit
+  | other_digit
+  | numeral
+  | lone
+  | accent
+  | invisible
+  | apostrophe
+  | period
+  | comma
+  | currency
+  | percent
+  | hyphen
+  | long_dash
+  | space
+  | gap
 
 // Characters whose kind and spelling are written down here, and not worked out by the code under
-// test. The first eight are one of each kind.
-table Mark       | kind: Kind  | written: Str | spelled: Str {
-  capital        | :letter     | "Q"          | "q"
-  one            | :digit      | "1"          | "1"
-  bridge         | :lone       | "桥"         | "桥"
-  acute          | :accent     | "\u{301}"    | "\u{301}"
-  soft_hyphen    | :invisible  | "\u{ad}"     | ""
-  curly          | :apostrophe | "’"          | "'"
-  period         | :point      | "."          | "."
-  space          | :gap        | " "          | ""
-  small          | :letter     | "x"          | "x"
-  cyrillic       | :letter     | "Ж"          | "ж"
-  gothic         | :letter     | "𐌰"          | "𐌰"
-  ligature       | :letter     | "\u{fb00}"   | "ff"
-  zero           | :digit      | "0"          | "0"
-  hiragana       | :lone       | "の"         | "の"
-  katakana       | :lone       | "サ"         | "サ"
-  long_vowel     | :lone       | "ー"         | "ー"
-  thai           | :lone       | "ก"          | "ก"
-  lao            | :lone       | "ກ"          | "ກ"
-  khmer          | :lone       | "ក"          | "ក"
-  myanmar        | :lone       | "က"          | "က"
-  half           | :lone       | "½"          | "1\u{2044}2"
-  squared        | :lone       | "²"          | "2"
-  radical        | :lone       | "\u{2f42}"   | "文"
-  direction      | :invisible  | "\u{200e}"   | ""
-  straight       | :apostrophe | "'"          | "'"
-  comma          | :point      | ","          | ","
-  newline        | :gap        | "\n"         | ""
-  no_break_space | :gap        | "\u{a0}"     | ""
-  hyphen         | :gap        | "-"          | ""
-  underscore     | :gap        | "_"          | ""
-  euro           | :gap        | "€"          | ""
+// test. The first eight are the main kinds.
+table Mark       | kind: Kind   | written: Str | spelled: Str {
+  capital        | :letter      | "Q"          | "q"
+  one            | :digit       | "1"          | "1"
+  bridge         | :lone        | "桥"         | "桥"
+  acute          | :accent      | "\u{301}"    | "\u{301}"
+  soft_hyphen    | :invisible   | "\u{ad}"     | ""
+  curly          | :apostrophe  | "’"          | "'"
+  period         | :period      | "."          | "."
+  space          | :space       | " "          | ""
+  small          | :letter      | "x"          | "x"
+  cyrillic       | :letter      | "Ж"          | "ж"
+  gothic         | :letter      | "𐌰"          | "𐌰"
+  ligature       | :letter      | "\u{fb00}"   | "ff"
+  zero           | :digit       | "0"          | "0"
+  hiragana       | :lone        | "の"         | "の"
+  katakana       | :lone        | "サ"         | "サ"
+  long_vowel     | :lone        | "ー"         | "ー"
+  thai           | :lone        | "ก"          | "ก"
+  lao            | :lone        | "ກ"          | "ກ"
+  khmer          | :lone        | "ក"          | "ក"
+  myanmar        | :lone        | "က"          | "က"
+  half           | :numeral     | "½"          | "1\u{2044}2"
+  squared        | :numeral     | "²"          | "2"
+  radical        | :lone        | "\u{2f42}"   | "文"
+  direction      | :invisible   | "\u{200e}"   | ""
+  straight       | :apostrophe  | "'"          | "'"
+  comma          | :comma       | ","          | ","
+  newline        | :gap         | "\n"         | ""
+  no_break_space | :space       | "\u{a0}"     | ""
+  underscore     | :gap         | "_"          | ""
+  plus           | :gap         | "+"          | ""
+  arabic_five    | :other_digit | "\u{665}"    | "\u{665}"
+  dollar         | :currency    | "$"          | "$"
+  euro           | :currency    | "€"          | "€"
+  percent        | :percent     | "%"          | "%"
+  hyphen         | :hyphen      | "-"          | "-"
+  true_hyphen    | :hyphen      | "\u{2010}"   | "-"
+  fixed_hyphen   | :hyphen      | "\u{2011}"   | "-"
+  en_dash        | :hyphen      | "–"          | "-"
+  minus          | :hyphen      | "−"          | "-"
+  em_dash        | :long_dash   | "—"          | ""
 }
 
 fn written(marks: [Mark]) -> Text { marks.map(mark => mark.written).join("") }
@@ -101,28 +126,49 @@ fn written(marks: [Mark]) -> Text { marks.map(mark => mark.written).join("") }
 // The plain model writes the text out again with a space wherever two words part, and splits that.
 fn plain_wording(marks: [Mark]) -> List<Text> {
   seen = marks.filter(mark => mark.kind != :invisible)
-  var spaced = "", base = Kind.gap
+  var spaced = ""
   for at, mark in seen {
     (before, after) = (seen.get(at - 1)?.kind else :gap, seen.get(at + 1)?.kind else :gap)
+    follows = seen[..at].last_where(it => it.kind != :accent)?.kind else :gap
+    follows_word = follows is :letter | :digit | :other_digit | :numeral | :lone
+    is_between_digits = before == :digit and after == :digit
+    begins_figure = mark.kind == :period
+      and after is :digit | :other_digit
+      and not follows_word
+      and follows != :period
     is_kept = match mark.kind {
-      :letter | :digit | :lone => true
-      :accent => base != :gap
-      :apostrophe => base is :letter | :digit and after is :letter | :digit
-      :point => before == :digit and after == :digit
-      :invisible | :gap => false
+      :letter | :digit | :other_digit | :numeral | :lone | :currency | :percent => true
+      :accent => follows_word
+      :apostrophe =>
+        follows is :letter | :digit | :other_digit and after is :letter | :digit | :other_digit
+      :period | :comma => is_between_digits or begins_figure
+      :hyphen => is_amount(seen[at + 1..])
+        and not follows_word
+        and follows is not :percent | :hyphen | :long_dash
+      :invisible | :long_dash | :space | :gap => false
     }
 
-    if not is_kept or mark.kind == :lone or (base == :lone and mark.kind != :accent) {
+    is_alone = mark.kind is :lone | :numeral | :currency | :percent | :hyphen
+    follows_alone = follows is :lone | :numeral | :currency | :percent | :hyphen
+    if not is_kept or begins_figure or is_alone or (follows_alone and mark.kind != :accent) {
       spaced.add(" ")
     }
 
     if is_kept { spaced.add(mark.spelled) }
-    if mark.kind != :accent {
-      base = if is_kept { mark.kind } else { :gap }
-    }
   }
 
   spaced.words().list().map(word => Text(word))
+}
+
+// Whether the marks begin with a figure, or with a currency sign and its figure.
+fn is_amount(marks: [Mark]) -> Bool {
+  var kinds = marks.map(mark => mark.kind)
+  if kinds.first() == :currency {
+    _ = kinds.remove(0)
+    while kinds.first() == :space { _ = kinds.remove(0) }
+  }
+
+  kinds is [:digit | :other_digit | :numeral, ..] | [:period, :digit | :other_digit, ..]
 }
 
 test "the wording of any text matches a plain model" (marks: List<Mark>) {
@@ -139,7 +185,13 @@ fn expect_model_from(marks: [Mark], choices: [Mark], more: Int) {
 }
 
 test "every five kinds of character in a row, and every three characters, match the model" {
+  set_time_limit(120s)
   expect_model_from([], Mark.all[..8], 5)
+  expect_model_from(
+    [],
+    [:capital, :one, :acute, :soft_hyphen, :period, :space, :dollar, :percent, :hyphen],
+    5,
+  )
   expect_model_from([], Mark.all, 3)
 }
 
@@ -150,7 +202,7 @@ test "no word is lost from a document of the largest size" {
 }
 
 // The claims take it on trust which characters are letters, and what a word's spelling is.
-test "every letter, number and radical is a word in any encoding or case, and nothing else is" {
+test "just the letters, numbers, radicals, currency signs and % are words, in any encoding or case" {
   set_time_limit(120s)
   radicals = [(0x2e80, 0x2e99), (0x2e9b, 0x2ef3), (0x2f00, 0x2fd5)]  // From Unicode's PropList.txt.
   for code in 0..0x20000 {
@@ -160,13 +212,17 @@ test "every letter, number and radical is a word in any encoding or case, and no
     category = unicode.category(char).label
     found = wording("{char}")
     is_radical = radicals.any(((first, last)) => first <= code <= last)
-    expect (char, found.size) == (char, Int(category[0] is 'L' | 'N' or is_radical))
+    is_unit = category == "Sc" or char == '%'
+    expect (char, found.size) == (char, Int(category[0] is 'L' | 'N' or is_radical or is_unit))
     if is_radical {
       expect (char, wording(unicode.nfkc("{char}"))) == (char, found)
     }
 
     if found is [spelling] {
-      expect not spelling.is_empty()
+      // A sign can't pass for another kind of word, as ₨ would for Rs, nor such a word for a sign.
+      first = spelling.chars.list()[0]
+      is_spelled_as_sign = first is '%' | '-' | '.' or unicode.category(first) == :currency_symbol
+      expect (char, is_spelled_as_sign) == (char, is_unit)
       for retyped in [unicode.nfd("{char}"), unicode.lower("{char}")] {
         expect (char, wording(retyped)) == (char, found)
       }
