@@ -29,7 +29,7 @@ view Loss(kept: Size, lost: Size) {
 
   <li>
     <div><b>{@going.name()}</b> <small>"keeping {@staying.name()}"</small></div>
-    // Identical wording isn't enough, since it leaves out the difference between $5 and -€5.
+    // Identical wording isn't enough, since it leaves out the difference between >5 and <5.
     if @staying.text == @going.text {
       <span class="muted">"Exact copy"</span>
     } else {

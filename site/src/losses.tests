@@ -21,16 +21,16 @@ test "a document that would go leads to the change that would be lost" {
   expect tab.texts(css("mark")) == ["480,000", "840,000"]
 }
 
-test "a changed sign isn't passed off as an exact copy" {
+test "a changed symbol isn't passed off as an exact copy" {
   tab = open_tab("/?show=documents")
   tab.paste(
     "Paste documents, with a line of --- between them",
-    "Profit was $500\n---\nProfit was $500\n---\nProfit was -$500",
+    "Profit was $500\n---\nProfit was $500\n---\nProfit was >$500",
   )
   tab.click("Add 3 documents")
   tab.click("Results")
   expect tab.texts(css(".losses li > :last-child")) == ["Exact copy", "What's different"]
-  tab.click("What's different in 3. Profit was -$500")
+  tab.click("What's different in 3. Profit was >$500")
   tab.click("Compare every character")
-  expect tab.texts(css("ins")) == ["-"]
+  expect tab.texts(css("ins")) == [">"]
 }

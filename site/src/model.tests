@@ -19,7 +19,7 @@ pub const page_seeds = 16
 // Each word's spelling, and another way to type it.
 const vocabulary: List<(Text, Text)> = [
   ("red", "RED"),
-  ("tape", "Tape"),
+  ("$", "$"),
   ("fee", "\u{ff46}ee"),
   ("café", "CAFE\u{301}"),
   ("don't", "Don’t"),
@@ -30,7 +30,7 @@ const vocabulary: List<(Text, Text)> = [
   ("7", "7"),
 ]
 
-const gaps: List<Text> = [" ", " ", " ", ", ", ".\n", " — ", " $", "” ("]
+const gaps: List<Text> = [" ", " ", " ", ", ", ".\n", " — ", " >", "” ("]
 
 // Most of the memos are edits of an earlier one, so that pairs fall on both sides of the threshold.
 // Their numbers have gaps, so that a number can't pass for a position.

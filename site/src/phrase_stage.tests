@@ -52,7 +52,9 @@ test "a long document scrolls to the phrase" {
 
 test "a word is as yellow as the share of its phrases that the other document lacks" {
   tab = open_tab("/?show=pair&a=6&b=7")
-  for (word, heat) in [("committee", 0), ("total", 33), ("480,000", 100), ("Three", 66)] {
+  for (word, heat) in [
+    ("committee", 0), ("total", 0), ("$", 66), ("firms", 33), ("480,000", 100), ("Three", 66),
+  ] {
     expect tab.attribute(css("[data-side=a] .word", text: word), "style") == "--heat: {heat}%;"
   }
 }

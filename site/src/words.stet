@@ -1,5 +1,5 @@
 // Finds the words in a text. A document's wording is its words in order, whatever their capitals,
-// and whatever spaces and punctuation are between them.
+// and whatever spaces and punctuation are between them. The signs of an amount are words too.
 import unicode
 
 must only panic explicitly
@@ -19,17 +19,25 @@ pub fn find_words(text: Str) -> List<Word> {
 
   claim every later in 1..result.size { result[later - 1].end <= result[later].start }
 
-  // No letter or digit is left out.
+  // No letter or digit is left out, and nor is the point that begins a figure.
   claim every at in 0..text.size {
-    if text.is_boundary(at) and is_word_part(character_at(text, at)) {
+    if text.is_boundary(at)
+        and (is_word_part(character_at(text, at)) or is_leading_point(text, at)) {
       any word in result { word.start <= at < word.end }
+    }
+  }
+
+  // Each currency sign, % and minus is a word by itself.
+  claim every at in 0..text.size {
+    if text.is_boundary(at) and is_sign(text, at) {
+      any word in result { word.start == at and word.end == end_of_character(text, at) }
     }
   }
 
   var words = List<Word>(), start: Size = 0
   while start < text.size {
     char = character_at(text, start)
-    if is_word_part(char) {
+    if is_word_part(char) or is_sign(text, start) or is_leading_point(text, start) {
       end = end_of_word(text, start)
       proof has_no_space(text, start, end)
       words.push(Word { start, end, spelling: spelling_of(text[start..end]) })
@@ -48,13 +56,22 @@ pub fn wording(text: Str) -> List<Spelling> {
   find_words(text).map(word => word.spelling)
 }
 
-// A word starts at a letter or a digit, and never takes in a space or a symbol. It doesn't stop
-// while there's another letter or digit, except at a character that stands alone.
 spec fn is_whole_word(text: Str, start: Size, end: Size) -> Bool {
   start < end
     and text.is_boundary(start)
     and text.is_boundary(end)
-    and is_word_part(character_at(text, start))
+    and if is_sign(text, start) {
+      end == end_of_character(text, start)
+    } else {
+      is_whole_run(text, start, end)
+    }
+}
+
+// Any word but a sign starts at a letter, a digit or a figure's point, and never takes in a space
+// or a symbol. It doesn't stop while there's another letter or digit, except at a character that
+// stands alone.
+spec fn is_whole_run(text: Str, start: Size, end: Size) -> Bool {
+  (is_word_part(character_at(text, start)) or is_leading_point(text, start))
     and has_no_gap(text, start, end)
     and if is_word_part(character_at(text, end)) {
       stands_alone(character_at(text, start)) or stands_alone(character_at(text, end))
@@ -63,7 +80,9 @@ spec fn is_whole_word(text: Str, start: Size, end: Size) -> Bool {
 
 spec fn has_no_gap(text: Str, start: Size, end: Size) -> Bool {
   every at in start..end {
-    if text.is_boundary(at) { may_be_in_a_word(character_at(text, at)) }
+    if text.is_boundary(at) {
+      may_be_in_a_word(character_at(text, at)) and not is_sign(text, at)
+    }
   }
 }
 
@@ -81,11 +100,16 @@ proof fn has_no_space(text: Str, start: Size, end: Size) {
 }
 
 fn end_of_word(text: Str, start: Size) -> Size {
-  proved require text.is_boundary(start) and is_word_part(character_at(text, start))
+  proved require start < text.size and text.is_boundary(start)
+  proved require is_word_part(character_at(text, start))
+    or is_sign(text, start)
+    or is_leading_point(text, start)
   claim is_whole_word(text, start, result)
 
   first = character_at(text, start)
   var end = start + first.utf8_size()
+  if is_sign(text, start) { return end }
+
   while end < text.size {
     invariant start < end and text.is_boundary(end) and has_no_gap(text, start, end)
 
@@ -110,6 +134,52 @@ fn continues_word(first: Char, char: Char, text: Str, at: Size) -> Bool {
       and first_visible(text[at + char.utf8_size()..]).is_digit()
     else => can_join(char)
   }
+}
+
+fn is_sign(text: Str, at: Size) -> Bool {
+  proved require at < text.size and text.is_boundary(at)
+
+  char = character_at(text, at)
+  char == '%' or is_currency(char) or is_minus(text, at)
+}
+
+// The hyphens in COVID-19, 2025-2026, 5%-10% and "so--5" aren't minuses.
+fn is_minus(text: Str, at: Size) -> Bool {
+  proved require at < text.size and text.is_boundary(at)
+
+  if not is_short_dash(character_at(text, at)) { return false }
+  before = last_base(text[..at])
+  if is_word_part(before) or before == '%' or is_dash(before) { return false }
+
+  var rest = unicode.split_prefix_where(text[end_of_character(text, at)..], is_invisible).1
+  if is_currency(first_visible(rest)) {
+    _ = rest.next_char()
+    rest = unicode.split_prefix_where(
+      rest,
+      char => is_invisible(char) or unicode.category(char) == :space_separator,
+    ).1
+  }
+
+  first = rest.next_char() else return false
+  unicode.category(first) is :decimal_number | :other_number
+    or (first == '.' and unicode.is_digit(first_visible(rest)))
+}
+
+// The period in .5 begins its figure, but not those in No.5 or "so...5".
+fn is_leading_point(text: Str, at: Size) -> Bool {
+  proved require at < text.size and text.is_boundary(at)
+
+  if character_at(text, at) != '.' { return false }
+  before = last_base(text[..at])
+  not is_word_part(before)
+    and before != '.'
+    and unicode.is_digit(first_visible(text[end_of_character(text, at)..]))
+}
+
+fn end_of_character(text: Str, at: Size) -> Size {
+  proved require at < text.size and text.is_boundary(at)
+
+  at + character_at(text, at).utf8_size()
 }
 
 // The end of the text counts as a space, here and below.
@@ -138,6 +208,29 @@ fn last_visible(text: Str) -> Char {
   }
 
   ' '
+}
+
+// The last character that can be seen, or if that's an accent, the one that it's on.
+fn last_base(text: Str) -> Char {
+  var rest = text
+  while rest.next_back() is some(char) {
+    if not is_invisible(char) and not is_accent(char) { return char }
+  }
+
+  ' '
+}
+
+fn is_currency(char: Char) -> Bool {
+  if char <= '\u{7f}' { char == '$' } else { unicode.category(char) == :currency_symbol }
+}
+
+// The three hyphens, the en dash and the minus sign.
+fn is_short_dash(char: Char) -> Bool {
+  char is '-' | '\u{2010}' | '\u{2011}' | '\u{2013}' | '\u{2212}'
+}
+
+fn is_dash(char: Char) -> Bool {
+  is_short_dash(char) or unicode.category(char) == :dash_punctuation
 }
 
 fn can_join(char: Char) -> Bool { is_word_part(char) and not stands_alone(char) }
@@ -185,6 +278,11 @@ fn spelling_of(word: Str) -> Spelling {
   claim if word.is_ascii() { result == word.lower_ascii() }
 
   if word.is_ascii() { return word.lower_ascii() }
+
+  // A sign isn't normalized, since that would spell ₨ as the letters Rs.
+  first = first_visible(word)
+  if is_short_dash(first) { return "-" }
+  if is_currency(first) { return word }
 
   var visible = ""
   for char in word.chars {

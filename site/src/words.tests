@@ -5,7 +5,7 @@ test "capitals, spacing and punctuation aren't part of the wording" {
 
 test "an apostrophe or a number's separator stays inside its word" {
   expect wording("Don’t pay 'Ann' $48,000.50, or 3.")
-    == ["don't", "pay", "ann", "48,000.50", "or", "3"]
+    == ["don't", "pay", "ann", "$", "48,000.50", "or", "3"]
   expect wording("1.5 million") != wording("15 million")
   expect wording("end.Next, 1, 2") == ["end", "next", "1", "2"]
 }
