@@ -71,3 +71,15 @@ test "a hyphen in a name or a range isn't a minus, nor an abbreviation's period 
   expect tab.texts(css(".tally b")) == ["13 of 13 phrases shared (100%)."]
   expect tab.is_visible("Only capitals, spacing, punctuation or symbols differ")
 }
+
+test "copies that were retyped with other apostrophes, minuses and digits share every phrase" {
+  copies: List<Text> = [
+    "It's down to -1.5 today",
+    "It‘s down to −１．５ today",
+    "Itʼs down to –1.5 today",
+  ]
+  at = each(0..3)
+  tab = open_exact_check(copies[at], copies[(at + 1) % 3])
+  expect tab.texts(css(".tally b")) == ["4 of 4 phrases shared (100%)."]
+  expect tab.is_visible("Only capitals, spacing, punctuation or symbols differ")
+}

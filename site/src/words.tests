@@ -16,6 +16,15 @@ test "the ways that one word can be encoded are all the same word" {
   expect wording("resume") != wording("résumé")
 }
 
+test "full-width digits are the plain ones, but the full-width comma is punctuation" {
+  expect wording("paid １２,０００ to them") == ["paid", "12,000", "to", "them"]
+  expect wording("１２，０００") == ["12", "000"]
+}
+
+test "an apostrophe that curls the wrong way is still an apostrophe" {
+  expect wording("he don‘t go there") == ["he", "don't", "go", "there"]
+}
+
 test "scripts without spaces are read a character at a time" {
   expect wording("大桥PDF关闭。") == ["大", "桥", "pdf", "关", "闭"]
   expect wording("Мост закрыт") == ["мост", "закрыт"]
