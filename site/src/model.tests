@@ -19,11 +19,11 @@ pub const page_seeds = 16
 // Each word's spelling, and another way to type it.
 const vocabulary: List<(Text, Text)> = [
   ("red", "RED"),
-  ("$", "$"),
+  ("$", "＄"),
   ("fee", "\u{ff46}ee"),
   ("café", "CAFE\u{301}"),
   ("don't", "Don’t"),
-  ("4,800.50", "4,800.50"),
+  ("4,800.50", "４,８００．５０"),
   ("мост", "Мост"),
   ("桥", "桥"),
   ("pier", "Pi\u{ad}er"),

@@ -128,6 +128,12 @@ table Mark       | kind: Kind   | written: Str | spelled: Str {
   en_dash        | :hyphen      | "–"          | "-"
   minus          | :hyphen      | "−"          | "-"
   em_dash        | :long_dash   | "—"          | ""
+  wide_one       | :digit       | "１"         | "1"
+  wide_period    | :period      | "．"         | "."
+  wide_comma     | :gap         | "，"         | ""
+  wide_hyphen    | :hyphen      | "－"         | "-"
+  turned         | :apostrophe  | "‘"          | "'"
+  modifier       | :apostrophe  | "ʼ"          | "'"
 }
 
 fn written(marks: [Mark]) -> Text { marks.map(mark => mark.written).join("") }
@@ -204,6 +210,26 @@ test "every five kinds of character in a row, and every three characters, match 
   expect_model_from([], Mark.all, 3)
 }
 
+test "each other way to type a character reads as the plain one, whatever is around it" {
+  set_time_limit(120s)
+  var forms: List<(Text, Text)> = [("‘", "'"), ("’", "'"), ("ʼ", "'")]
+  for code in 0xff01..=0xffe6 {
+    char = Char.of(u32(code)) else continue
+    if char is '！'..='～' | '￠'..='￦' and char is not '，' | '＇' {
+      forms.push(("{char}", unicode.nfkc("{char}")))
+    }
+  }
+
+  for (typed, usual) in forms {
+    for before in ["", "q", "1", "1,", "1.", "q'", "-", "-$", "-.", ".", "%"] {
+      for after in ["", "q", "1", ",1", ".1", "'q", "-1", "$1", " 1"] {
+        text = "{before}{typed}{after}"
+        expect (text, wording(text)) == (text, wording("{before}{usual}{after}"))
+      }
+    }
+  }
+}
+
 test "no word is lost from a document of the largest size" {
   numbered = List.filled_by(5000, n => "w{n.zero_pad(6)}")
   expect wording(numbered.join(" ")) == numbered
@@ -222,7 +248,8 @@ test "just the letters, numbers, radicals, currency signs and % are words, in an
     found = wording("{char}")
     is_radical = radicals.any(((first, last)) => first <= code <= last)
     is_unit = category == "Sc" or char == '%'
-    expect (char, found.size) == (char, Int(category[0] is 'L' | 'N' or is_radical or is_unit))
+    is_letter_or_number = category[0] is 'L' | 'N' and char != 'ʼ'
+    expect (char, found.size) == (char, Int(is_letter_or_number or is_radical or is_unit))
     if is_radical {
       expect (char, wording(unicode.nfkc("{char}"))) == (char, found)
     }
