@@ -4,6 +4,9 @@ import unicode
 
 must only panic explicitly
 
+// How far a full-width character is from its ASCII one.
+const full_width_offset = 0xfee0
+
 // The form of a word that's compared. A phrase is its words joined by spaces, so a space inside
 // one would let different words make the same phrase.
 pub type Spelling = Text where not it.bytes.has(' ')
@@ -87,7 +90,7 @@ spec fn has_no_gap(text: Str, start: Size, end: Size) -> Bool {
 }
 
 spec fn may_be_in_a_word(char: Char) -> Bool {
-  is_word_part(char) or is_accent(char) or is_invisible(char) or char is '\'' | '’' | '.' | ','
+  is_word_part(char) or is_accent(char) or is_invisible(char) or plain(char) is '\'' | '.' | ','
 }
 
 proof fn has_no_space(text: Str, start: Size, end: Size) {
@@ -114,7 +117,7 @@ fn end_of_word(text: Str, start: Size) -> Size {
     invariant start < end and text.is_boundary(end) and has_no_gap(text, start, end)
 
     char = character_at(text, end)
-    if not continues_word(first, char, text, end) { break }
+    if is_sign(text, end) or not continues_word(first, char, text, end) { break }
     end += char.utf8_size()
   }
 
@@ -128,8 +131,8 @@ fn continues_word(first: Char, char: Char, text: Str, at: Size) -> Bool {
   if is_invisible(char) or is_accent(char) { return true }
   if stands_alone(first) { return false }
 
-  match char {
-    '\'' | '’' => can_join(first_visible(text[at + char.utf8_size()..]))
+  match plain(char) {
+    '\'' => can_join(first_visible(text[at + char.utf8_size()..]))
     '.' | ',' => last_visible(text[..at]).is_digit()
       and first_visible(text[at + char.utf8_size()..]).is_digit()
     else => can_join(char)
@@ -140,36 +143,44 @@ fn is_sign(text: Str, at: Size) -> Bool {
   proved require at < text.size and text.is_boundary(at)
 
   char = character_at(text, at)
-  char == '%' or is_currency(char) or is_minus(text, at)
+  plain(char) == '%' or is_currency(char) or is_minus(text, at)
 }
 
 // The hyphens in COVID-19, 2025-2026, 5%-10% and "so--5" aren't minuses.
 fn is_minus(text: Str, at: Size) -> Bool {
   proved require at < text.size and text.is_boundary(at)
 
-  if not is_short_dash(character_at(text, at)) { return false }
+  if plain(character_at(text, at)) != '-' { return false }
   before = last_base(text[..at])
-  if is_word_part(before) or before == '%' or is_dash(before) { return false }
+  not is_word_part(before)
+    and before != '%'
+    and unicode.category(before) != :dash_punctuation
+    and starts_with_amount(text[end_of_character(text, at)..])
+}
 
-  var rest = unicode.split_prefix_where(text[end_of_character(text, at)..], is_invisible).1
+// An amount is a figure, or a currency sign and its figure, which may have spaces between them.
+fn starts_with_amount(text: Str) -> Bool {
+  var rest = text
   if is_currency(first_visible(rest)) {
-    _ = rest.next_char()
-    rest = unicode.split_prefix_where(
-      rest,
-      char => is_invisible(char) or unicode.category(char) == :space_separator,
-    ).1
+    rest = after_first_visible(rest)
+    while not rest.is_empty() and unicode.category(first_visible(rest)) == :space_separator {
+      rest = after_first_visible(rest)
+    }
   }
 
-  first = rest.next_char() else return false
+  first = first_visible(rest)
+  if first == '.' {
+    return unicode.is_digit(first_visible(after_first_visible(rest)))
+  }
+
   unicode.category(first) is :decimal_number | :other_number
-    or (first == '.' and unicode.is_digit(first_visible(rest)))
 }
 
 // The period in .5 begins its figure, but not those in No.5 or "so...5".
 fn is_leading_point(text: Str, at: Size) -> Bool {
   proved require at < text.size and text.is_boundary(at)
 
-  if character_at(text, at) != '.' { return false }
+  if plain(character_at(text, at)) != '.' { return false }
   before = last_base(text[..at])
   not is_word_part(before)
     and before != '.'
@@ -193,9 +204,10 @@ fn character_at(text: Str, at: Size) -> Char {
   rest.next_char() else ' '
 }
 
+// This and the next two give the character in its plain form.
 fn first_visible(text: Str) -> Char {
   for char in text.chars {
-    if not is_invisible(char) { return char }
+    if not is_invisible(char) { return plain(char) }
   }
 
   ' '
@@ -204,7 +216,7 @@ fn first_visible(text: Str) -> Char {
 fn last_visible(text: Str) -> Char {
   var rest = text
   while rest.next_back() is some(char) {
-    if not is_invisible(char) { return char }
+    if not is_invisible(char) { return plain(char) }
   }
 
   ' '
@@ -214,33 +226,62 @@ fn last_visible(text: Str) -> Char {
 fn last_base(text: Str) -> Char {
   var rest = text
   while rest.next_back() is some(char) {
-    if not is_invisible(char) and not is_accent(char) { return char }
+    if not is_invisible(char) and not is_accent(char) { return plain(char) }
   }
 
   ' '
+}
+
+fn after_first_visible(text: Str) -> Str {
+  var rest = text
+  while rest.next_char() is some(char) {
+    if not is_invisible(char) { break }
+  }
+
+  rest
 }
 
 fn is_currency(char: Char) -> Bool {
   if char <= '\u{7f}' { char == '$' } else { unicode.category(char) == :currency_symbol }
 }
 
-// The three hyphens, the en dash and the minus sign.
-fn is_short_dash(char: Char) -> Bool {
-  char is '-' | '\u{2010}' | '\u{2011}' | '\u{2013}' | '\u{2212}'
-}
+// The character that this one counts as. The full-width comma isn't here, since it parts clauses
+// with no space after it.
+fn plain(char: Char) -> Char {
+  if char <= '\u{7f}' { return char }
 
-fn is_dash(char: Char) -> Bool {
-  is_short_dash(char) or unicode.category(char) == :dash_punctuation
+  match char {
+    '‘' | '’' | 'ʼ' => '\''
+    // The hyphen, the no-break hyphen, the en dash, the minus sign and the full-width hyphen.
+    '\u{2010}' | '\u{2011}' | '\u{2013}' | '\u{2212}' | '－' => '-'
+    '０'..='９' | '．' | '＄' | '％' => Char(u8(Int(char) - full_width_offset))
+    '￠' => '¢'
+    '￡' => '£'
+    '￥' => '¥'
+    '￦' => '₩'
+    else => char
+  }
 }
 
 fn can_join(char: Char) -> Bool { is_word_part(char) and not stands_alone(char) }
 
 fn is_word_part(char: Char) -> Bool {
   claim if char <= '\u{7f}' { result == (char is 'a'..='z' | 'A'..='Z' | '0'..='9') }
+  claim if result { plain(char) is not '\'' | '.' | ',' | '-' | '%' }
+  claim if result { not is_currency(char) }
 
-  (unicode.is_word_char(char) or is_figure_or_radical(char))
+  (is_letter_or_digit(char) or is_figure_or_radical(char))
     and not is_accent(char)
     and not is_invisible(char)
+    and char != 'ʼ'  // Unicode files this apostrophe as a letter.
+}
+
+fn is_letter_or_digit(char: Char) -> Bool {
+  match unicode.category(char) {
+    :uppercase_letter | :lowercase_letter | :titlecase_letter | :modifier_letter => true
+    :other_letter | :decimal_number | :letter_number => true
+    else => false
+  }
 }
 
 // Unicode doesn't count these as digits or letters. But ½, ² and ① are figures, and a PDF often
@@ -279,16 +320,13 @@ fn spelling_of(word: Str) -> Spelling {
 
   if word.is_ascii() { return word.lower_ascii() }
 
-  // A sign isn't normalized, since that would spell ₨ as the letters Rs.
+  // Normalizing would spell ₨ as the letters Rs.
   first = first_visible(word)
-  if is_short_dash(first) { return "-" }
-  if is_currency(first) { return word }
+  if is_currency(first) { return "{first}" }
 
   var visible = ""
   for char in word.chars {
-    if not is_invisible(char) {
-      visible.push_char(if char == '’' { '\'' } else { char })
-    }
+    if not is_invisible(char) { visible.push_char(plain(char)) }
   }
 
   // Normalizing spells a few characters with spaces, such as Arabic's ligatures for whole phrases.

@@ -247,7 +247,7 @@ test "just the letters, numbers, radicals, currency signs and % are words, in an
     category = unicode.category(char).label
     found = wording("{char}")
     is_radical = radicals.any(((first, last)) => first <= code <= last)
-    is_unit = category == "Sc" or char == '%'
+    is_unit = category == "Sc" or char is '%' | '％'
     is_letter_or_number = category[0] is 'L' | 'N' and char != 'ʼ'
     expect (char, found.size) == (char, Int(is_letter_or_number or is_radical or is_unit))
     if is_radical {
