@@ -1,5 +1,7 @@
 import codec
+import json { Json }
 import test_tabs { BrowserTab, css, open_tab }
+import ./documents { Document, Sample }
 
 const envelope = """
   Received: from mail.city.example by mx.paper.example with ESMTPS
@@ -103,4 +105,91 @@ test "an email that can't be compared is refused by name, and nothing is added" 
   tab = open_with([("c.txt", sentence), ("news.eml", envelope + part)])
   expect tab.texts(css("form .alert")) == ["Nothing was added. “news.eml” {reason}"]
   expect tab.count(css(".cards h3")) == 24
+}
+
+type Coding = bare | eight_bit | base64 | quoted | utf16 | flowed | flowed_mid_word
+
+fn coded(coding: Coding, text: Str) -> Text {
+  match coding {
+    :bare => "\n{text}"
+    :eight_bit => text_part("plain", text)
+    :base64 => base64_part("text/plain; charset=utf-8", text.replace("\n", "\r\n"))
+    :quoted => "Content-Transfer-Encoding: Quoted-Printable\n"
+      + text_part("plain", text.bytes.map(byte => "={codec.hex([byte]).upper_ascii()}").join("=\n"))
+    :utf16 => base64_part("TEXT/PLAIN; charset=\"UTF-16BE\"", text.to_utf16()
+      .flat_map(unit => [u8(unit >> 8), u8.wrap(unit)]))
+    :flowed => "Content-Type: text/plain; format=flowed\n\n"
+      + wrapped(text, line => line.replace(" ", " \n"))
+    :flowed_mid_word => "Content-Type: text/plain; format=Flowed; DelSp=Yes\n\n"
+      + wrapped(text, line => line.chars.list().map(char => "{char}").join(" \n"))
+  }
+}
+
+// Breaks each line as RFC 3676 says, so that each piece begins with its quote marks and a space.
+fn wrapped(text: Str, broken: fn(Str) -> Text) -> Text {
+  var lines = List<Text>()
+  for line in text.lines() {
+    marks = line[..line.bytes.skip(0, ascii_set(">"))]
+    words = line.strip_prefix("{marks} ") else line
+    for piece in broken(words).split('\n') { lines.push("{marks} {piece}") }
+  }
+
+  lines.join("\n")
+}
+
+table Layout  | title_end: Str {
+  alone       | ""
+  before_html | ""
+  after_html  | ""
+  after_file  | " (1 attachment not compared)"
+  with_files  | " (3 attachments not compared)"
+}
+
+fn laid_out(layout: Layout, body: Str) -> Text {
+  html = text_part("html", "<p>Other words</p>")
+  notes = "Content-Disposition: inline; filename=notes.txt\n" + text_part("plain", "Some notes")
+  forwarded = "Content-Type: message/rfc822\n\n{envelope}\nAn older email"
+  damaged = "Content-Type: image/png\nContent-Transfer-Encoding: base64\n\n?!"
+  match layout {
+    :alone => body
+    :before_html => multipart("alternative", [body, html])
+    :after_html => multipart("alternative", [html, body])
+    :after_file => multipart("mixed", [notes, body])
+    :with_files =>
+      multipart("mixed", [multipart("alternative", [body, html]), notes, forwarded, damaged])
+  }
+}
+
+data SavedPile { documents: List<Document> }
+SavedPile is Json
+
+test "an email's text is what its author wrote, whatever its headers, encoding or attachments"
+    with test_tabs {
+  set_time_limit(120s)
+  text = each(sentence, "From: Ann\n\n> It's -$1.50 = 桥\n>> Мост закрыт\n---\nNo=20way")
+  headers = each(
+    envelope,
+    "From ann Fri Jan  8 09:00:00 2027\nTo: me\n",
+    "\u{feff}Subject: =?utf-8?Q?caf=C3=A9?=\n",
+    "\nTo: me\n",
+  )
+
+  var files = List<(Text, Text)>(), expected = List<Sample>()
+  for coding in Coding.all {
+    for layout in Layout.all {
+      for ending in ["\n", "\r\n"] {
+        name = "{coding.name} {layout.name} {ending.size}.Eml"
+        files.push(
+          (name, "{headers}{laid_out(layout, coded(coding, text))}\n".replace("\n", ending))
+        )
+        expected.push(Sample { title: name + layout.title_end, text })
+      }
+    }
+  }
+
+  tab = open_with(files)
+  expect tab.texts(css("form .alert")) == []
+  tab.reload()
+  saved = json.decode<SavedPile>(tab.stored(:session, "pile") else "")
+  expect saved.documents.map(document => document.sample()) == expected
 }
