@@ -1,10 +1,11 @@
-// The form that adds documents, from a paste or from text files.
+// The form that adds documents, from a paste, text files or emails.
 import icons { Icon }
 import uploads
 import widgets/toasts
 import ./desk
 import ./documents { Sample, max_document_bytes }
-import ./samples
+import ./mail
+import ./samples { Unfit, max_email_bytes }
 
 // These outlast the form, so that a look at another screen doesn't lose a paste.
 var pasted = ""
@@ -75,17 +76,8 @@ action add_files(files: List<File>) {
 
   var added = List<Sample>()
   for file in files {
-    title = Files.name(file)
-
-    // A huge file is refused before it's read.
-    if Files.size(file) > max_document_bytes {
-      @problem = "Nothing was added. {documents.Refusal.too_long(title).explain()}"
-      return
-    }
-
-    sample = await plain_sample(file) else {
-      @problem =
-        "Nothing was added. “{title}” isn't plain UTF-8 text, so copy its words and paste them."
+    sample = await sample_of(file) catch unfit {
+      @problem = "Nothing was added. {unfit.explain(Files.name(file))}"
       return
     }
 
@@ -95,6 +87,14 @@ action add_files(files: List<File>) {
   _ = add(added)
 }
 
-fn plain_sample(file: File) -> Sample? {
-  samples.from_file(Files.name(file), try await Files.read_text(file))
+// A huge file is refused before it's read.
+fn sample_of(file: File) -> Sample fails Unfit {
+  name = Files.name(file)
+  if mail.is_email(name) {
+    if Files.size(file) > max_email_bytes { fail Unfit.email_too_large }
+    return mail.to_sample(name, await Files.read_bytes(file) else fail Unfit.undecodable)
+  }
+
+  if Files.size(file) > max_document_bytes { fail Unfit.too_long }
+  samples.from_file(name, await Files.read_text(file) else fail Unfit.not_plain_text)
 }

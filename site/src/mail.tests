@@ -1,7 +1,8 @@
 import codec
 import json { Json }
 import test_tabs { BrowserTab, css, open_tab }
-import ./documents { Document, Sample }
+import ./documents { Document }
+import ./words
 
 const envelope = """
   Received: from mail.city.example by mx.paper.example with ESMTPS
@@ -192,4 +193,80 @@ test "an email's text is what its author wrote, whatever its headers, encoding o
   tab.reload()
   saved = json.decode<SavedPile>(tab.stored(:session, "pile") else "")
   expect saved.documents.map(document => document.sample()) == expected
+}
+
+fn body_of(part: Str) -> Text { to_sample("a.eml", envelope + part).text }
+
+test "any text has the same wording once it has been sent" (text: Text, layout: Layout) {
+  // A file with a zero byte in its text is refused, which the test of decoding checks.
+  sent = "Hello {text.replace("\0", "")}"
+  coding = each(Coding.base64, Coding.quoted, Coding.utf16)
+  expect words.wording(body_of(laid_out(layout, coded(coding, sent)))) == words.wording(sent)
+}
+
+test "a body in several pieces is read in order, and one with a file name is still a body" {
+  picture = base64_part("image/png", "PNG")
+  expect body_of(multipart("mixed", ["\nSee", picture, "\nabove"])) == "See\n\nabove"
+  expect to_sample("a.eml", "Content-Type: text/plain; name=note.txt\n\nHello")
+    == Sample { title: "a.eml", text: "Hello" }
+}
+
+test "a wrapped line isn't joined to another speaker's, or to a signature" {
+  flowed = "Content-Type: text/plain; format=flowed; delsp=yes\n\n"
+  expect body_of("{flowed}> sh \n>ut \nop \nen \n-- \nAnn") == "> shut\nopen\n-- \nAnn"
+  expect body_of("Content-Type: text/plain; delsp=yes\n\nop \nen") == "op \nen"
+}
+
+test "neither a footer nor an attached text passes for a body that's missing" {
+  html = text_part("html", "<p>Hello</p>")
+  part = each(
+    "",
+    "\n \u{a0}\n",
+    multipart("alternative", [text_part("plain", ""), html]),
+    multipart("mixed", [html, text_part("plain", "To leave this list, write to us.")]),
+    multipart("mixed", ["Content-Disposition: inline; filename=notes.txt\n\nSome notes"]),
+    multipart("mixed", ["Content-Type: message/rfc822\n\n{envelope}\nAn older email"]),
+    "Content-Disposition: attachment\n\nSome notes",
+  )
+
+  expect body_of(part) fails Unfit.no_plain_body
+}
+
+test "a body that can't be decoded in full is refused, and not guessed at" {
+  part = each(
+    "Content-Transfer-Encoding: base64\n\nSGVs?!bG8=",
+    "Content-Transfer-Encoding: quoted-printable\n\nHello =zz",
+    "Content-Transfer-Encoding: rot13\n\nUryyb",
+    "Content-Type: text/plain; charset=martian\n\nHello",
+    base64_part("text/plain", [0x48, 0x92]),
+    base64_part("text/plain", "H\0i\0"),
+    "Subject: A line that was\nbadly wrapped\n\nHello",
+  )
+
+  expect body_of(part) fails Unfit.undecodable
+  expect to_sample("a.eml", "%PDF-1.4\n\nHello") fails Unfit.undecodable
+}
+
+test "the 40 KB limit is on the decoded body" {
+  longest = "é\n".repeat(13_333) + "!"
+  expect body_of(coded(:base64, "{longest}\n")) == longest
+  expect body_of(coded(:base64, "{longest}!")) fails Unfit.too_long
+}
+
+test "an email's file may be up to 10 MB" with test_tabs {
+  set_time_limit(120s)
+  excess = each(0, 1)
+  email = envelope + multipart("mixed", ["\nHello", "Content-Type: application/pdf\n\n#"])
+  tab = open_with([("big.eml", email.replace("#", "x".repeat(10_000_001 + excess - email.size)))])
+  if excess == 0 {
+    expect tab.texts(css(".cards p")) == ["Hello"]
+  } else {
+    expect tab.texts(css("form .alert"))
+      == ["Nothing was added. “big.eml” is over 10 MB, so copy its words and paste them."]
+  }
+}
+
+test "a file with any other name keeps its headers" with test_tabs {
+  tab = open_with([("a.eml.txt", "To: Ann\n\nHello"), ("eml", "To: Ann\n\nHello")])
+  expect tab.texts(css(".cards p")) == ["To: Ann Hello", "To: Ann Hello"]
 }

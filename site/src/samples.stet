@@ -1,8 +1,11 @@
 // Where documents come from: a paste, a file, or the made-up memos.
 import unicode
-import ./documents { Sample }
+import ./documents { Refusal, Sample }
 
 const max_title_length = 48
+
+// This is for the whole file, with its attachments.
+pub const max_email_bytes = 10_000_000
 
 // How a file of RTF, PDF or HTML begins, in lower case.
 const markup_starts: List<Text> = [`{\rtf`, "%pdf-", "<!doctype html", "<html"]
@@ -20,11 +23,28 @@ pub fn from_paste(pasted: Str) -> List<Sample> {
   split(pasted).map(text => Sample { title: title_for(text), text })
 }
 
-// Returns none for a file that reads as UTF-8 but isn't plain text. Formatting codes would count as
+// Why a file gives no document.
+pub type Unfit = too_long | not_plain_text | email_too_large | no_plain_body | undecodable
+
+pub fn Unfit.explain(self, name: Str) -> Text {
+  advice = "so copy its words and paste them."
+  match self {
+    :too_long => Refusal.too_long(name).explain()
+    :not_plain_text => "“{name}” isn't plain UTF-8 text, {advice}"
+    :email_too_large => "“{name}” is over {max_email_bytes / 1_000_000} MB, {advice}"
+    :no_plain_body => "“{name}” has no plain-text body, {advice}"
+    :undecodable => "“{name}” has a body that can't be decoded, {advice}"
+  }
+}
+
+// Refuses a file that reads as UTF-8 but isn't plain text. Formatting codes would count as
 // words, and so would each letter of UTF-16, which has zero bytes between them.
-pub fn from_file(name: Str, text: Str) -> Sample? {
+pub fn from_file(name: Str, text: Str) -> Sample fails Unfit {
   lowered = unicode.trim(text).lower_ascii()
-  if text.has('\0') or markup_starts.any(start => lowered.starts_with(start)) { return none }
+  if text.has('\0') or markup_starts.any(start => lowered.starts_with(start)) {
+    fail Unfit.not_plain_text
+  }
+
   Sample { title: name, text }
 }
 

@@ -1,0 +1,91 @@
+// Reads a saved email. Its document is just the plain-text body, as a mail program would show it.
+import unicode
+import extra/mime { Part }
+import ./documents { Sample, max_document_bytes }
+import ./samples { Unfit, looks_blank, max_email_bytes }
+
+const quote_marks = ascii_set(">")
+
+pub fn is_email(file_name: Str) -> Bool { file_name.lower_ascii().ends_with(".eml") }
+
+pub fn to_sample(file_name: Str, bytes: [u8]) -> Sample fails Unfit {
+  // After a blank first line, the headers would be read as the body.
+  (message, problems) =
+    mime.parse(bytes.trim_start(), mime.Limits { max_header_bytes: max_email_bytes })
+  if problems.has(:too_many_parts) or has_broken_header(message) { fail Unfit.undecodable }
+
+  // A message of one part isn't attached to itself, even if that part has a file name.
+  attached = message.attachments().filter(part => part.start != message.start)
+  text = plain_body(message, attached)
+  if text.size > max_document_bytes { fail Unfit.too_long }
+
+  count = attached.size.with_noun("attachment", "attachments")
+  Sample {
+    title: if attached.is_empty() { file_name } else { "{file_name} ({count} not compared)" },
+    text,
+  }
+}
+
+// With no blank line before the body, there's no telling which lines are headers.
+fn has_broken_header(message: Part) -> Bool {
+  header = message.headers.raw
+  not (message.is_multipart
+    or message.body.is_empty()
+    or header.ends_with("\n\n")
+    or header.ends_with("\n\r\n"))
+}
+
+// A body may come in several pieces, as when a picture is between two paragraphs.
+fn plain_body(message: Part, attached: [Part]) -> Text {
+  var pieces = List<Text>()
+  for part in message.body_parts("text/plain") {
+    if attached.any(file => file.start == part.start) { continue }
+
+    if part.headers.content_type() == "text/plain" {
+      text = shown_text(part)
+      if not looks_blank(text) { pieces.push(unicode.trim(text)) }
+    } else if pieces.is_empty() {
+      // The message is in HTML, so any plain text after it is just a footer, such as a list adds.
+      break
+    }
+  }
+
+  if pieces.is_empty() { fail Unfit.no_plain_body }
+  pieces.join("\n\n")
+}
+
+fn shown_text(part: Part) -> Text {
+  decoded = part.text_strict() catch _ { fail Unfit.undecodable }
+
+  // UTF-16 that doesn't name its character set may pass for UTF-8 with zero bytes in it.
+  if decoded.has('\0') { fail Unfit.undecodable }
+
+  text = decoded.replace("\r\n", "\n")
+  if not has_parameter(part, "format", "flowed") { return text }
+  unflowed(text, drops_space: has_parameter(part, "delsp", "yes"))
+}
+
+fn has_parameter(part: Part, name: Str, value: Str) -> Bool {
+  part.headers.param_lossy("content-type", name) is some(found)
+    and found.equals_no_case_ascii(value)
+}
+
+// Joins the lines that the sender's program wrapped (RFC 3676), which extra/mime leaves to us. Such
+// a line ends in a space, and goes on in the next if that has as many quote marks.
+fn unflowed(text: Str, drops_space: Bool) -> Text {
+  var shown = "", wrapped_depth: Size? = none
+  for line in text.split('\n') {
+    depth = line.bytes.skip(0, quote_marks)
+    words = line[depth..].strip_prefix(" ") else line[depth..]
+    is_signature_rule = words == "-- "
+    if wrapped_depth != depth or is_signature_rule {
+      shown.add(if depth == 0 { "\n" } else { "\n{line[..depth]} " })
+    }
+
+    is_wrapped = words.ends_with(" ") and not is_signature_rule
+    shown.add(if is_wrapped and drops_space { words[..words.size - 1] } else { words })
+    wrapped_depth = if is_wrapped { depth } else { none }
+  }
+
+  shown
+}
