@@ -148,3 +148,25 @@ test "a reload asks first, on any screen, just when it would lose something of h
   is_at_risk = work is :paste | :unsaved_pile | :undo_without_room
   expect tab.browser_messages() == if is_at_risk { ["Leave site?"] } else { [] }
 }
+
+// Each removal leaves a notice. The keyboard reaches a button even if a notice is over it.
+fn remove_first(tab: BrowserTab, count: Int) {
+  for _ in 0..count {
+    tab.press_in(css(".cards li:first-child button:last-child"), "enter")
+  }
+
+  expect tab.count(css(".toast")) == count
+}
+
+fn is_under_a_notice(tab: BrowserTab, target: Str) -> Bool {
+  (boxes, notices) = (tab.bounding_boxes(target), tab.bounding_boxes(css(".toast")))
+  expect not boxes.is_empty() and not notices.is_empty()
+  boxes.any(box => notices.any(notice => notice.overlaps(box)))
+}
+
+test "the notices of several removals don't hide the sliders" {
+  tab = open_tab("/?show=documents")
+  tab.resize(1280, 720)
+  remove_first(tab, 8)
+  expect not is_under_a_notice(tab, css(".dial input"))
+}
