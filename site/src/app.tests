@@ -1,5 +1,5 @@
 // The figures for the made-up memos were worked out by a separate program, written in Python.
-import test_tabs { BrowserTab, css, open_tab, role }
+import test_tabs { BrowserTab, css, open_tab, role, wait }
 
 with test_tabs
 
@@ -169,4 +169,29 @@ test "the notices of several removals don't hide the sliders" {
   tab.resize(1280, 720)
   remove_first(tab, 8)
   expect not is_under_a_notice(tab, css(".dial input"))
+}
+
+test "any number of notices leave the settings and the stages' buttons clear, and can be undone" {
+  set_time_limit(120s)
+  (width, height) = each((1920, 1080), (1280, 600), (900, 700), (768, 1024), (390, 800))
+  count = each(1, 12)
+  tab = open_tab("/?show=documents")
+  tab.resize(width, height)
+  remove_first(tab, count)
+  tab.click("Follow a pair")
+
+  // On a narrow screen the settings are as wide as the page, and run on past the window's foot.
+  is_narrow = tab.is_visible(css(".fold"))
+  if is_narrow { tab.click(css(".fold")) }
+  expect not is_under_a_notice(tab, css(if is_narrow { ".dial input" } else { ".dials" }))
+
+  tab.press_in("Next: Signatures", "enter")
+  tab.scroll_by(css(".finding"), 0.0, 9000.0)
+  wait(500ms)
+  expect tab.bounding_box("Next: Buckets").y < F64(height)
+  expect not is_under_a_notice(tab, css(".trail > footer button"))
+
+  tab.click(css(".toast:last-child button", text: "Undo"))
+  tab.click("Documents")
+  expect tab.is_visible("1. Bridge inspection, draft")
 }
