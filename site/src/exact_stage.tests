@@ -83,3 +83,10 @@ test "copies that were retyped with other apostrophes, minuses and digits share 
   expect tab.texts(css(".tally b")) == ["4 of 4 phrases shared (100%)."]
   expect tab.is_visible("Only capitals, spacing, punctuation or symbols differ")
 }
+
+test "both counts of a long pair's phrases have their commas" {
+  set_time_limit(120s)
+  common = List.filled_by(4997, n => "w{n}").join(" ")
+  tab = open_exact_check("{common} a b c", "{common} d e f")
+  expect tab.texts(css(".tally b")) == ["4,995 of 5,001 phrases shared (99%)."]
+}
