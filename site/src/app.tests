@@ -1,5 +1,8 @@
 // The figures for the made-up memos were worked out by a separate program, written in Python.
-import test_tabs { BrowserTab, css, open_tab, role, wait }
+import json
+import test_tabs { BrowserTab, css, open_blank_tab, open_tab, role, wait }
+import unicode
+import ./settings { Settings }
 
 with test_tabs
 
@@ -194,4 +197,40 @@ test "any number of notices leave the settings and the stages' buttons clear, an
   tab.click(css(".toast:last-child button", text: "Undo"))
   tab.click("Documents")
   expect tab.is_visible("1. Bridge inspection, draft")
+}
+
+// Different words with no digits in them, so that any number on the screen is the page's own.
+fn lettered(from: Int, count: Size) -> Text {
+  List
+    .filled_by(count, n => "{from + n}".bytes.map(digit => "{Char(digit - '0' + 'a')}").join(""))
+    .join(" ")
+}
+
+fn numbers_without_commas(tab: BrowserTab) -> List<Text> {
+  shown = tab.texts(css("body, option")).join(" ")
+  unicode
+    .split_where(shown, char => not char.is_digit())
+    .filter(run => run.size > 3)
+    .map(run => Text(run))
+}
+
+test "every count of 1,000 or more has its comma, on every screen" {
+  set_time_limit(120s)
+  tab = open_blank_tab()
+  tab.store(:session, "settings", json.encode(Settings { threshold: 90, draw: 1234 }))
+  tab.visit("/?show=documents")
+  texts =
+    [lettered(0, 2200), lettered(1100, 2200)] + List.filled_by(45, n => lettered(4000 + 3 * n, 3))
+  tab.paste("Paste documents, with a line of --- between them", texts.join("\n---\n"))
+  var found = List<Text>()
+  for step in [
+    "Add 47 documents", "Results", "Outcome", "Follow a pair", "Next: Signatures", "Next: Buckets",
+    "Next: Exact check", "Compare every character",
+  ] {
+    tab.click(step)
+    if step == "Follow a pair" { tab.type("Word that the phrase starts at", "2000") }
+    found.append(numbers_without_commas(tab).map(number => "{step}: {number}"))
+  }
+
+  expect found == [] and tab.is_visible("1,098 in both")
 }
