@@ -57,7 +57,7 @@ pub view Dials() {
       />
       <div class="luck">
         <button on.click={scramble_again()}><Icon name={icons.dices}/>"Scramble again"</button>
-        <small>"This is draw {@chosen.draw}. Another shows how much was luck."</small>
+        <small>"This is draw {@chosen.draw.with_commas()}. Another shows how much was luck."</small>
       </div>
       <Running/>
       <button class="link" disabled={@chosen == Settings {}} on.click={desk.choose(Settings {})}>

@@ -21,11 +21,15 @@ view Tally(overlap: Overlap, threshold: Threshold) {
   <figure class="tally panel">
     <figcaption>
       <b>
-        "{overlap.shared} of {overlap.total().with_noun("phrase", "phrases")} shared "
+        "{overlap.shared.with_commas()} of {overlap.total().with_noun("phrase", "phrases")} shared "
         "({overlap.percent()}%)."
       </b>
-      " Your threshold of {threshold}% takes {@needed}, so the pair "
-      if overlap.meets(threshold) { "meets it." } else { "is {@needed - overlap.shared} short." }
+      " Your threshold of {threshold}% takes {@needed.with_commas()}, so the pair "
+      if overlap.meets(threshold) {
+        "meets it."
+      } else {
+        "is {(@needed - overlap.shared).with_commas()} short."
+      }
     </figcaption>
     <div class="bar" aria-hidden="true">
       <span data-side="both" style.flex-grow={overlap.shared}></span>
@@ -34,9 +38,9 @@ view Tally(overlap: Overlap, threshold: Threshold) {
       <i style.left="{threshold}%"><small>"{threshold}%"</small></i>
     </div>
     <ul class="legend">
-      <li data-side="both">"{overlap.shared} in both"</li>
-      <li data-side="a">"{overlap.only_first} only in A"</li>
-      <li data-side="b">"{overlap.only_second} only in B"</li>
+      <li data-side="both">"{overlap.shared.with_commas()} in both"</li>
+      <li data-side="a">"{overlap.only_first.with_commas()} only in A"</li>
+      <li data-side="b">"{overlap.only_second.with_commas()} only in B"</li>
     </ul>
   </figure>
 }

@@ -69,7 +69,7 @@ pub view PairTable() {
             "first" => if desk.pairs.get(row.place) is some(pair) {
               <a class="row-link" href={pair_link(desk.findings, pair)}>{row.first}</a>
             }
-            "shared" => "{row.shared} of {row.total}"
+            "shared" => "{row.shared.with_commas()} of {row.total.with_commas()}"
             "percent" => "{row.percent}%"
             "outcome" => <Verdict outcome={row.outcome}/>
             else => "{@table.cell_text(row, field)}"

@@ -55,7 +55,7 @@ view Staircase(trace: Trace, spot: Spot, on.move: Spot) {
       value={spot.at + 1}
       on.input={on.move(Spot { ..spot, at: value - 1 })}
     />
-    <output>"From word {spot.at + 1}"</output>
+    <output>"From word {(spot.at + 1).with_commas()}"</output>
   </div>
   <ol class="staircase">
     for at in @first..min(@first + steps_shown, @count) {

@@ -90,7 +90,7 @@ view Steps(stage: Stage, on.step: Stage) {
 
 fn summary(trace: Trace, stage: Stage) -> Text {
   match stage {
-    :phrases => "{trace.a.entry.phrases.size} in A, {trace.b.entry.phrases.size} in B"
+    :phrases => "{trace.a.entry.phrases.size.with_commas()} in A, {trace.b.entry.phrases.size.with_commas()} in B"
     :signatures => "{trace.agreements()} of {trace.settings.banding.scramblings()} agree"
     :buckets => "{trace.pair.shared_bands.size} of {trace.settings.banding.bands} shared"
     :exact => "{trace.pair.overlap.percent()}% shared"
