@@ -39,6 +39,10 @@ test "a paste that's half done waits while another screen is shown" {
   expect tab.value(paste_box) == "Half a thought"
 }
 
+test "the browser doesn't check a paste's spelling" {
+  expect open_tab("/?show=documents").attribute(paste_box, "spellcheck") == "false"
+}
+
 test "a reload asks before it loses a paste that's half done" {
   tab = open_tab("/?show=documents")
   tab.type(paste_box, "Half a thought")
