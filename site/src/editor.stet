@@ -38,8 +38,8 @@ pub view Editor(document: Document, on.close) {
   <dialog.AlertDialog class="editor" aria-label="Edit document {document.id}" on.close={escape()}>
     <form on.submit={save()}>
       <h2>"Edit document {document.id}"</h2>
-      <label>"Title" <input maxlength="80" value={edit @title}/></label>
-      <label>"Text" <textarea autofocus value={edit @text}></textarea></label>
+      <label>"Title" <input maxlength="80" spellcheck="false" value={edit @title}/></label>
+      <label>"Text" <textarea autofocus spellcheck="false" value={edit @text}></textarea></label>
       if @problem is some(message) { <p class="alert danger" role="alert">{message}</p> }
       <footer>
         <button type="button" on.click={on.close()}>"Cancel"</button>

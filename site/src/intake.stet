@@ -33,6 +33,7 @@ pub view Intake() {
           "Paste documents, with a line of --- between them"
           <textarea
             placeholder="The first document\n---\nThe second document"
+            spellcheck="false"
             value={edit @pasted}
             on.input={@problem = none}
           ></textarea>

@@ -60,7 +60,8 @@ pub view PairTable() {
     on.query: @query = value,
   )
 
-  <section class="pair-table">
+  // She types titles in the search box, and some browsers check spelling on a server.
+  <section class="pair-table" spellcheck="false">
     <h2>"Every pair"</h2>
     <div class="panel">
       <DataTable table={@table} label="Pairs">
