@@ -143,19 +143,19 @@ fn is_sign(text: Str, at: Size) -> Bool {
   proved require at < text.size and text.is_boundary(at)
 
   char = character_at(text, at)
-  plain(char) == '%' or is_currency(char) or is_minus(text, at)
+  match plain(char) {
+    '%' => true
+    '-' => is_minus(last_base(text[..at]), text[end_of_character(text, at)..])
+    else => is_currency(char)
+  }
 }
 
-// The hyphens in COVID-19, 2025-2026, 5%-10% and "so--5" aren't minuses.
-fn is_minus(text: Str, at: Size) -> Bool {
-  proved require at < text.size and text.is_boundary(at)
-
-  if plain(character_at(text, at)) != '-' { return false }
-  before = last_base(text[..at])
+// Whether a hyphen between these is a minus. Those in COVID-19, 2025-2026, 5%-10% and so--5 aren't.
+fn is_minus(before: Char, after: Str) -> Bool {
   not is_word_part(before)
     and before != '%'
     and unicode.category(before) != :dash_punctuation
-    and starts_with_amount(text[end_of_character(text, at)..])
+    and starts_with_amount(after)
 }
 
 // An amount is a figure, or a currency sign and its figure, which may have spaces between them.
