@@ -97,12 +97,11 @@ section > h2 { margin: 0; font-size: 1.5rem; line-height: 1.2; }
 .legend [data-side]::before { content: ""; width: 0.75em; height: 0.75em; border-radius: 2px; background: var(--ink); }
 
 /* A stack of toasts would cover the settings or the button for the next stage. So they make one row,
-   newest first, which starts where `main` does and fits in the page's bottom margin. */
+   newest first, which starts where `main` does. */
 .toasts {
   --start: calc(max(0px, 50vw - 41rem) + 19.75rem);
   --toasts-inset: auto auto 0 var(--start);
   display: flex;
-  align-items: end;
   gap: 0.5rem;
   width: max-content;
   max-width: calc(100% - var(--start));
@@ -114,7 +113,11 @@ section > h2 { margin: 0; font-size: 1.5rem; line-height: 1.2; }
 
 .toast { flex: none; max-width: min(32rem, 85vw); margin: 0.5rem 0; }
 
+/* Anything on the page can be scrolled clear of a toast, even a long one that stays. */
+html { scroll-padding-bottom: 9rem; }
+main { padding-bottom: 6rem; }
+
 @media (max-width: 56rem) {
-  .desk { grid-template-columns: minmax(0, 1fr); gap: 1rem; padding: 1rem 0.9rem 5rem; }
+  .desk { grid-template-columns: minmax(0, 1fr); gap: 1rem; padding: 1rem 0.9rem 3rem; }
   .toasts { --start: 0px; }
 }

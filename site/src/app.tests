@@ -199,6 +199,20 @@ test "any number of notices leave the settings and the stages' buttons clear, an
   expect tab.is_visible("1. Bridge inspection, draft")
 }
 
+test "a notice that asks for room doesn't hide the last document" {
+  set_time_limit(120s)
+  tab = open_tab("/?show=documents")
+  tab.resize(each(1280, 390), 760)
+  tab.click("Remove all")
+  tab.paste("Paste documents, with a line of --- between them", "Mine\n---\n".repeat(77))
+  tab.click("Add 77 documents")
+  tab.click("Undo")
+  tab.scroll_by(css(".shelf h2"), 0.0, 90_000.0)
+  wait(500ms)
+  card = tab.bounding_box(css(".cards li:last-child"))
+  expect tab.is_visible("Try again") and card.y + card.height <= tab.bounding_box(css(".toasts")).y
+}
+
 // Different words with no digits in them, so that any number on the screen is the page's own.
 fn lettered(from: Int, count: Size) -> Text {
   List
