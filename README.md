@@ -11,13 +11,25 @@ It's written in Stet, whose pages are experimental. It has only been tried in Ch
 
 ## Using it
 
-- **Results** opens on 24 made-up memos. It shows the near duplicates, missed pairs and false leads, what thinning would set aside, the odds that your settings give, and a table of every pair to search or download.
-- **Follow a pair** takes any two documents through four stages: phrases, signatures, buckets and the exact check, which highlights the passages that differ. Click a bucket's number to see the scrambling that it came from, and a phrase there to find it in the text.
-- **Documents** takes your own samples, as text files, as .eml files or as a paste with a line of `---` between them. Any file but an email has to be plain UTF-8 text, so UTF-16, RTF, PDF and HTML are refused.
+- **Results** opens on 24 made-up memos. It shows the near duplicates, missed pairs and false leads, what thinning would set aside, the odds that your settings give, and a table of every pair to search or download. A cluster of more than 8 documents shows its counts of near duplicates, missed pairs and false leads in place of threads, and opens to a table of those pairs.
+- **Follow a pair** takes any two documents through four stages: phrases, signatures, buckets and the exact check, which highlights the passages that differ. It counts those differences, and Previous and Next bring each into view on both sides, going round at the ends. Click a bucket's number to see the scrambling that it came from, and a phrase there to find it in the text.
+- **Documents** takes your own samples, as text files, as .eml files or as a paste with a line of `---` between them. Any file but an email has to be plain UTF-8 text, so UTF-16, RTF, PDF and HTML are refused. It also has the list of passages to ignore.
 - **The settings** stay beside every screen. "Scramble again" shows how much of a result was luck.
 - **Notices** make one row at the foot of the window, newest first, which scrolls sideways. They never cover the settings on a wide screen. On a narrow one, the settings scroll under that row as the rest of the page does.
 
 Spell checking is off wherever she types, since some browsers do it on a server.
+
+## Passages to ignore
+
+A disclaimer or a footer can make different documents look alike, so she can list passages to ignore.
+
+- **The list** starts empty, and holds up to 20 passages, of at least 3 words and at most 40 KB each. One that breaks a limit, or has a listed passage's wording, is refused with the reason. Each says how many documents have it, whether or not the switch is on. The list is saved for the tab, and applies to documents that are added or edited later.
+- **The switch**, "Ignore passages", is in the settings while the list has passages. Adding one turns it on. Switching it off or emptying the list brings back every result. "Remove all" and "Reset the settings" leave both the list and the switch alone.
+- **A word is ignored** exactly when the switch is on and it's inside a whole occurrence of a listed passage's wording. Every occurrence counts, even if they overlap. They're found in the full wording, so one passage never makes or spoils another's match, and the list's order doesn't matter.
+- **The remaining words** close up, so a phrase can span a footer. Every signature, count, outcome and thinning choice is what it would be if the documents held only those. No document's text is changed.
+- **Results** says how many words are ignored, in how many documents, and how many each document that's too short has lost.
+- **A followed pair** shows its whole texts, with ignored words struck through and never highlighted. If either has any, the exact check also gives the count with nothing ignored. "Compare every character" compares everything.
+- **Suggestions** are paragraphs of 8 words or more whose wording is a whole paragraph in at least 3 documents, apart from any that's contained in a listed passage. Lines that look blank divide paragraphs. Five at most are shown: most documents first, then most words, then first in the pile. None is ever applied by itself, since a form letter can be the story.
 
 ## What its words mean
 
@@ -33,17 +45,19 @@ Spell checking is off wherever she types, since some browsers do it on a server.
   - It's also refused if the body can't be decoded without guessing: its encoding is damaged or unknown, its bytes don't fit its character set (UTF-8, if it names none), or its headers don't end at a blank line.
 - **The threshold** is a percentage: the phrases that both documents have, out of those that either has. A repeated phrase counts once, and a tie meets the threshold. The exact check shows how many shared phrases that takes.
 - A pair that meets the threshold is a **near duplicate** if it shared a bucket, and a **missed pair** if it didn't. One that shared a bucket and falls short is a **false lead**.
-- A document is **too short** if it has fewer words than one phrase. It has no signature, so it's never paired, even with a copy of itself.
+- **A difference** is a place where one document has words that the other lacks or replaces, with no word in common between them. Ignored words in the middle don't make it two.
+- A document is **too short** if it has fewer remaining words than one phrase. It has no signature, so it's never paired, even with a copy of itself.
 
-A pile holds up to 100 documents of 40 KB each. With both limits reached, cutting it into phrases holds up the page for two or three seconds. The pile and the settings are kept in the tab's session storage, so they outlast a reload, and a browser that restores a closed tab may restore them too. "Remove all" erases the documents.
+A pile holds up to 100 documents of 40 KB each. With both limits reached, cutting it into phrases holds up the page for two or three seconds. The pile and the settings are kept in the tab's session storage, so they outlast a reload, and a browser that restores a closed tab may restore them too. "Remove all" erases the documents, but not a passage that was listed from one.
 
-Work that isn't saved isn't dropped without a question. Escape, Back and a reload ask while the editor has changes. A reload also asks while there's a paste in the box, a pile that the browser had no room for, or an Undo that's waiting. An Undo that would overfill the pile waits until she makes room and tries again, or dismisses it. A phone may not ask at a reload.
+Work that isn't saved isn't dropped without a question. Escape, Back and a reload ask while the editor has changes. A reload also asks while there's a paste or a passage in its box, a pile or a list that the browser had no room for, or an Undo that's waiting. An Undo that would overfill the pile waits until she makes room and tries again, or dismisses it. A phone may not ask at a reload.
 
 ## Limits
 
 - Other symbols, such as + and >, and brackets around a figure aren't wording. So `(500)` matches `500`, and only "Compare every character" shows the difference. The same goes for a dash that isn't a minus as defined above, as in `- 500`, `-US$500` and `温度-5`.
 - Two emails with the same body are exact copies, whatever is attached, and thinning sets one aside. Only their titles say that there were attachments.
-- Undo is offered for ten seconds after a removal, even after "Remove all". A saved edit can't be undone.
+- A passage has to match word for word, so one that's reworded or badly scanned isn't ignored. Only whole paragraphs are suggested, so a footer with no blank line above it has to be pasted in.
+- Undo is offered for ten seconds after a document's removal, even after "Remove all". A saved edit can't be undone, and nor can a passage's removal.
 - Undo keeps the removed documents' order. So if a new document has taken one's number, those that come back after it may move up a number too.
 - A new tab has its own pile, so a link to her pair shows the made-up memos with those numbers there.
 - Capitals follow Unicode's default rules, which pair neither ı with I nor i with İ, so a Turkish text doesn't match its copy in capitals. Nor do Greek or French capitals that drop their accents.
