@@ -44,7 +44,7 @@ pub view Intake() {
             if @waiting.is_empty() { "Add documents" } else { "Add {count_of(@waiting)}" }
           </button>
           <uploads.FileButton accept="text/*,.txt,.md,.eml" on.files={add_files(value)}>
-            <Icon name={icons.file_up}/>"Add text files"
+            <Icon name={icons.file_up}/>"Add text files or emails"
           </uploads.FileButton>
           if not desk.memos_left.is_empty() {
             <label>

@@ -125,3 +125,7 @@ test "a file's document is the text that its author wrote, or else the file is r
     expect titles(tab).size == 24 and tab.has_text(css("form .alert"), "isn't plain UTF-8 text")
   }
 }
+
+test "the button for files says that it takes emails too" {
+  expect open_tab("/?show=documents").is_visible("Add text files or emails")
+}
