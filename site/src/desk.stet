@@ -3,6 +3,7 @@
 import storage
 import ./corpus { Corpus }
 import ./documents { Document, Pile, Sample }
+import ./reading { Reading }
 import ./report { Outcome, Report }
 import ./samples
 import ./settings { Settings }
@@ -14,9 +15,11 @@ pub live pile = @saved_pile.value
 pub live is_pile_unsaved = @saved_pile.has_failed
 pub live chosen = @saved_settings.value
 
+live readings = @pile.documents.map(document => Reading(document))
+
 // This is a value of its own so that the other settings don't make the corpus again.
 live phrase_length = @chosen.phrase_length
-live cut_up = Corpus(@pile.documents, @phrase_length)
+live cut_up = Corpus(@readings, [], @phrase_length)
 
 pub live findings = Report(@cut_up, @chosen.banding, @chosen.draw, @chosen.threshold)
 pub live pairs = @findings.pairs()

@@ -26,9 +26,11 @@ pub view Following(edit a: Int, edit b: Int, edit stage: Stage) {
     } else if @corpus.position(@a) is some(first) and @corpus.position(@b) is some(second) {
       <Trail trace={Trace.of(desk.findings, first, second)} stage={edit @stage} key={(@a, @b)}/>
     } else {
-      for document in @corpus.too_short if document.id == @a or document.id == @b {
+      for short in @corpus.too_short
+          if short.document.id == @a or short.document.id == @b
+          key short.document.id {
         <p class="alert warning">
-          "“{document.title}” is too short to compare, since a phrase takes "
+          "“{short.document.title}” is too short to compare, since a phrase takes "
           "{@corpus.length.with_noun("word", "words")}."
         </p>
       }

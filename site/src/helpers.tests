@@ -1,21 +1,29 @@
 import ./corpus { Corpus }
 import ./documents { Document }
+import ./matching { Pattern }
+import ./reading { Reading }
 import ./report { Report }
 import ./settings { PhraseLength, Settings }
 import ./trace { Trace }
+import ./words { wording }
 
 // The documents are numbered from 1.
 pub fn documents_of(texts: [Text]) -> List<Document> {
   List.filled_by(texts.size, at => Document { id: at + 1, title: "Memo {at + 1}", text: texts[at] })
 }
 
-pub fn report_of(texts: [Text], settings: Settings) -> Report {
-  corpus = Corpus(documents_of(texts), settings.phrase_length)
+pub fn readings_of(texts: [Text]) -> List<Reading> {
+  documents_of(texts).map(document => Reading(document))
+}
+
+pub fn report_of(texts: [Text], settings: Settings, ignoring: List<Text> = []) -> Report {
+  passages = ignoring.map(text => Pattern(wording(text)))
+  corpus = Corpus(readings_of(texts), passages, settings.phrase_length)
   Report(corpus, settings.banding, settings.draw, settings.threshold)
 }
 
-pub fn trace_of(first: Str, second: Str, length: PhraseLength) -> Trace {
-  Trace.of(report_of([first, second], Settings { phrase_length: length }), 0, 1)
+pub fn trace_of(first: Str, second: Str, length: PhraseLength, ignoring: List<Text> = []) -> Trace {
+  Trace.of(report_of([first, second], Settings { phrase_length: length }, ignoring: ignoring), 0, 1)
 }
 
 // With so few words to choose from, generated texts often overlap.

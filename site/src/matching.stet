@@ -159,3 +159,16 @@ pub fn remaining<T: Copy>(all: [T], ignored: [Bool]) -> List<T> {
 
   kept
 }
+
+pub fn count_ignored(ignored: [Bool]) -> Size { ignored.count(is_ignored => is_ignored) }
+
+// The list's order doesn't matter, and nor would a repeat.
+pub proof fn order_makes_no_difference(wording: [Spelling], first: [Pattern], second: [Pattern]) {
+  require every passage in first { second.has(passage) }
+  require every passage in second { first.has(passage) }
+  claim ignored_words(wording, first) == ignored_words(wording, second)
+}
+
+pub proof fn no_passage_leaves_every_word(wording: [Spelling]) {
+  claim remaining(wording, ignored_words(wording, [])) == wording
+}

@@ -10,7 +10,8 @@ pub data Memo { id: Int, words: List<Text>, text: Text }
 
 pub fn Memo.name(self) -> Text { "{@id}. Memo {@id}" }
 
-pub data Case { memos: List<Memo>, settings: Settings }
+// `passages` are the ones to ignore, each as a list of its words.
+pub data Case { memos: List<Memo>, settings: Settings, passages: List<List<Text>> = [] }
 
 // A page takes a second or two to try, so its tests use only the first few piles. Raise this for a
 // longer search.
@@ -53,6 +54,22 @@ pub fn drawn_case(seed: Int) -> Case {
 
   Case { memos, settings: drawn_settings(edit rng) }
 }
+
+// The same pile, with a few passages to ignore that are cut from its memos, and often overlap.
+pub fn ignoring_case(seed: Int) -> Case {
+  var drawn = drawn_case(seed), rng = random.stream(seed, 2)
+  for _ in 0..rng.between(1, 3) {
+    memo = rng.choice(drawn.memos.filter(memo => memo.words.size >= 4)) else break
+    size = rng.between(3, 4)
+    start = rng.below(memo.words.size - size + 1)
+    passage = memo.words[start..start + size]
+    if not drawn.passages.has(passage) { drawn.passages.push(passage) }
+  }
+
+  drawn
+}
+
+pub fn Case.passage_texts(self) -> List<Text> { @passages.map(passage => passage.join(" ")) }
 
 fn drawn_settings(edit rng: Rng) -> Settings {
   is_extreme = rng.chance(0.2)
@@ -101,11 +118,37 @@ pub fn Case.open(self, address: Str) -> BrowserTab {
   tab
 }
 
+// Whether some stretch of the memo that takes in this word is one of the passages.
+fn Case.is_ignored(self, memo: Memo, at: Int) -> Bool {
+  for passage in @passages {
+    for start in max(0, at + 1 - passage.size)..=at {
+      if memo.words[start..].starts_with(passage) { return true }
+    }
+  }
+
+  false
+}
+
+// A memo's words, divided into those that are ignored and those that remain.
+fn Case.sift(self, memo: Memo) -> (List<Text>, List<Text>) {
+  var ignored = List<Text>(), remaining = List<Text>()
+  for at, word in memo.words {
+    if @is_ignored(memo, at) { ignored.push(word) } else { remaining.push(word) }
+  }
+
+  (ignored, remaining)
+}
+
+pub fn Case.ignored(self, memo: Memo) -> List<Text> { @sift(memo).0 }
+
+pub fn Case.remaining(self, memo: Memo) -> List<Text> { @sift(memo).1 }
+
 // A memo's different phrases, each as a list of its words.
 pub fn Case.phrases(self, memo: Memo) -> List<List<Text>> {
+  words = @remaining(memo)
   var found = List<List<Text>>()
-  for end in @settings.phrase_length..=memo.words.size {
-    phrase = memo.words[end - @settings.phrase_length..end]
+  for end in @settings.phrase_length..=words.size {
+    phrase = words[end - @settings.phrase_length..end]
     if not found.has(phrase) { found.push(phrase) }
   }
 
@@ -251,5 +294,5 @@ pub fn Case.turn_dials(self, tab: BrowserTab, seed: Int) -> Case {
   tab.type("Words in a phrase", "{settings.phrase_length}")
   tab.type("Bands", "{settings.banding.bands}")
   tab.type("Numbers in a band", "{settings.banding.size}")
-  Case { memos: @memos, settings }
+  Case { ..self, settings }
 }

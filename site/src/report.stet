@@ -1,6 +1,6 @@
 // What the buckets found, checked against the exact count of each pair's shared phrases.
 import ./buckets
-import ./corpus { Corpus }
+import ./corpus { Corpus, remaining_words }
 import ./documents { Document }
 import ./phrases { Overlap, is_exact }
 import ./settings { Banding, Draw, Threshold }
@@ -130,10 +130,19 @@ pub fn Report.pairs(self) -> List<Pair> {
   pairs
 }
 
-// This holds for every phrase length, banding, draw and threshold.
+// Whether two documents have identical wording, either in full or in the words that remain.
+pub spec fn Report.read_alike(self, first: Size, second: Size) -> Bool {
+  require first < @size() and second < @size()
+
+  wording(@document(first).text) == wording(@document(second).text)
+    or remaining_words(@document(first), @corpus.passages)
+      == remaining_words(@document(second), @corpus.passages)
+}
+
+// This holds for every list of passages, phrase length, banding, draw and threshold.
 pub proof fn identical_wording_is_always_found(report: Report, pair: Pair) {
   require report.vouches_for(pair)
-  require wording(report.document(pair.first).text) == wording(report.document(pair.second).text)
+  require report.read_alike(pair.first, pair.second)
 
   claim report.signatures[pair.first] == report.signatures[pair.second]
   claim every band in 0..report.banding.bands { pair.shared_bands.has(band) }
@@ -143,7 +152,7 @@ pub proof fn identical_wording_is_always_found(report: Report, pair: Pair) {
 // The same, in the terms that thinning uses.
 pub proof fn identical_wording_is_paired(report: Report, first: Size, second: Size) {
   require first < report.size() and second < report.size()
-  require wording(report.document(first).text) == wording(report.document(second).text)
+  require report.read_alike(first, second)
 
   claim report.are_alike(first, second) and report.share_a_bucket(first, second)
 

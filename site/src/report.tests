@@ -1,6 +1,7 @@
-import ./model { drawn_case }
+import ./model { drawn_case, ignoring_case }
 import ./helpers { Token, report_of, text_of }
 import ./settings { Settings }
+import ./thinning
 
 // These share 9 of their 11 words, which is 81%.
 const close: List<Text> = ["a b c d e f g h i j", "a b c d e f g h i k"]
@@ -58,11 +59,24 @@ test "the counts match a plain model" (texts: List<List<Token>>, settings: Setti
 }
 
 test "signatures, buckets and outcomes match the plain model" (seed: u32) {
-  drawn = drawn_case(seed)
-  report = report_of(drawn.memos.map(memo => copy memo.text), drawn.settings)
+  drawn = if each(false, true) { ignoring_case(seed) } else { drawn_case(seed) }
+  texts = drawn.memos.map(memo => copy memo.text)
+  report = report_of(texts, drawn.settings, ignoring: drawn.passage_texts())
   expect report.signatures.map(signature => signature.map(number => Int(number)))
     == drawn.compared().map(memo => drawn.signature(memo))
   expect report.pairs().map(
     it => (Int(it.overlap.shared), it.overlap.total(), it.shared_bands.size, Text(it.outcome.label))
   ) == drawn.pairs().map(it => (it.shared, it.total, it.buckets(), copy it.verdict))
+}
+
+test "the results are those of documents that hold only their remaining words, in any order" (
+  seed: u32,
+) {
+  drawn = ignoring_case(seed)
+  cut_down = report_of(drawn.memos.map(memo => drawn.remaining(memo).join(" ")), drawn.settings)
+  for passages in [drawn.passage_texts(), drawn.passage_texts().reversed()] {
+    report = report_of(drawn.memos.map(memo => copy memo.text), drawn.settings, ignoring: passages)
+    expect report.signatures == cut_down.signatures and report.pairs() == cut_down.pairs()
+    expect thinning.stand_ins(report) == thinning.stand_ins(cut_down)
+  }
 }

@@ -65,8 +65,8 @@ view TooShort() {
         "phrases, no signature and no bucket."
       </p>
       <ul>
-        for document in @too_short {
-          <li><b>{document.name()}</b> <q>{document.text}</q></li>
+        for short in @too_short key short.document.id {
+          <li><b>{short.document.name()}</b> <q>{short.document.text}</q></li>
         }
       </ul>
     </section>

@@ -1,6 +1,5 @@
 // What software would do with the pairs that it found: keep one document, and set its copies aside.
 import ./report { Report, identical_wording_is_paired }
-import ./words { wording }
 
 // For each document in turn, the earlier one that's kept in its place, or none if it's kept itself.
 pub fn stand_ins(report: Report) -> List<Size?> {
@@ -55,7 +54,7 @@ fn stand_in_for(report: Report, at: Size, chosen: [Size?]) -> Size? {
 // The reporter never has to read the same wording twice.
 pub proof fn no_wording_is_kept_twice(report: Report, first: Size, second: Size) {
   require first < second < report.size()
-  require wording(report.document(first).text) == wording(report.document(second).text)
+  require report.read_alike(first, second)
 
   claim if stand_ins(report) returns chosen {
     chosen[first] is not none or chosen[second] is not none

@@ -1,4 +1,4 @@
-import ./model { drawn_case }
+import ./model { drawn_case, ignoring_case }
 import ./helpers { report_of }
 import ./settings { Banding, Settings }
 
@@ -16,8 +16,9 @@ test "a missed pair sets nothing aside" {
 }
 
 test "what's set aside matches the plain model" (seed: u32) {
-  drawn = drawn_case(seed)
-  report = report_of(drawn.memos.map(memo => copy memo.text), drawn.settings)
+  drawn = if each(false, true) { ignoring_case(seed) } else { drawn_case(seed) }
+  texts = drawn.memos.map(memo => copy memo.text)
+  report = report_of(texts, drawn.settings, ignoring: drawn.passage_texts())
   (compared, losses) = (drawn.compared(), drawn.thinned())
   expect stand_ins(report).map(kept => kept.map(at => compared[at].id))
     == compared.map(memo => losses.first_where(loss => loss.b == memo)?.a.id)

@@ -3,6 +3,7 @@ import diff
 import ./buckets
 import ./corpus { Entry }
 import ./documents { Document }
+import ./matching { remaining }
 import ./phrases
 import ./report { Pair, Report }
 import ./settings { Settings }
@@ -21,19 +22,28 @@ pub table Side | letter: Str {
   b            | "B"
 }
 
-// `in_order` has the phrase that starts at each word, so it has repeats where the text does.
-pub data Version { entry: Entry, signature: Signature, words: List<Word>, in_order: List<Text> }
+// `words` are those of `all_words` that aren't ignored. `in_order` has the phrase that starts at
+// each of them, so it has repeats where the text does.
+pub data Version {
+  entry: Entry,
+  signature: Signature,
+  all_words: List<Word>,
+  words: List<Word>,
+  in_order: List<Text>,
+}
 
 fn Version.of(report: Report, at: Size) -> Version {
   claim identical(result.entry, report.corpus.entries[at])
     and result.signature == report.signatures[at]
-  claim result.words == words.find_words(result.entry.document.text)
+  claim result.all_words == words.find_words(result.entry.document.text)
+  claim result.words == remaining(result.all_words, result.entry.ignored)
   claim identical(Set.of(result.in_order), result.entry.phrases)
 
   entry = report.corpus.entries[at]
-  found = words.find_words(entry.document.text)
+  all_words = words.find_words(entry.document.text)
+  found = remaining(all_words, entry.ignored)
   in_order = phrases.cut(found.map(word => word.spelling), entry.length)
-  Version { entry, signature: report.signatures[at], words: found, in_order }
+  Version { entry, signature: report.signatures[at], all_words, words: found, in_order }
 }
 
 fn Version.wording(self) -> List<Spelling> { @words.map(word => word.spelling) }
