@@ -254,7 +254,7 @@ test "spell checking is off in every field that takes text" {
   set_time_limit(120s)
   field = ":is(textarea, [contenteditable], input:not([type=range], [type=checkbox], [type=file]))"
   tab = open_tab("/")
-  for (step, count) in [("Results", 1), ("Documents", 1), ("Follow a pair", 0), ("Edit A", 2)] {
+  for (step, count) in [("Results", 1), ("Documents", 2), ("Follow a pair", 0), ("Edit A", 2)] {
     tab.click(step)
     unchecked = tab.count(css("{field}[spellcheck=false], [spellcheck=false] {field}"))
     expect (step, tab.count(css(field)), unchecked) == (step, count, count)

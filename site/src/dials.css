@@ -12,6 +12,7 @@
 
 h2 { margin: 0 0 0.8rem; font-size: 1.15rem; }
 .knobs { display: grid; gap: 0.8rem; }
+.ignoring { padding-bottom: 0.8rem; border-bottom: 1px solid var(--border); }
 .dial { gap: 0.15rem; }
 .dial span { display: flex; justify-content: space-between; align-items: baseline; }
 .dial b { font: 700 1.15rem var(--font-heading); }

@@ -23,6 +23,12 @@ pub view Dials() {
       <Icon name={icons.sliders_horizontal}/>"Settings"
     </button>
     <div class="knobs">
+      if not desk.passages.is_empty() {
+        <label class="ignoring">
+          <input type="checkbox" role="switch" checked={desk.is_ignoring} on.change={desk.switch_ignoring(checked)}/>
+          "Ignore passages"
+        </label>
+      }
       <Dial
         label="Threshold"
         reading="{@chosen.threshold}%"

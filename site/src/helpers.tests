@@ -1,3 +1,4 @@
+import test_tabs { BrowserTab, open_tab }
 import ./corpus { Corpus }
 import ./documents { Document }
 import ./matching { Pattern }
@@ -24,6 +25,23 @@ pub fn report_of(texts: [Text], settings: Settings, ignoring: List<Text> = []) -
 
 pub fn trace_of(first: Str, second: Str, length: PhraseLength, ignoring: List<Text> = []) -> Trace {
   Trace.of(report_of([first, second], Settings { phrase_length: length }, ignoring: ignoring), 0, 1)
+}
+
+// Opens Documents, with these in place of the memos.
+pub fn open_pile(texts: [Text]) -> BrowserTab {
+  tab = open_tab("/?show=documents")
+  add_documents(tab, texts)
+  tab
+}
+
+pub fn add_documents(tab: BrowserTab, texts: [Text]) {
+  tab.paste("Paste documents, with a line of --- between them", texts.join("\n---\n"))
+  tab.click("Add {texts.size.with_noun("document", "documents")}")
+}
+
+pub fn ignore(tab: BrowserTab, passage: Str) {
+  tab.paste("Paste a passage", passage)
+  tab.click("Ignore this passage")
 }
 
 // With so few words to choose from, generated texts often overlap.

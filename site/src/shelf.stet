@@ -4,6 +4,7 @@ import widgets/toasts
 import ./desk
 import ./documents { Document }
 import ./editor { Editor }
+import ./ignore_list { IgnoreList }
 import ./intake { Intake }
 import ./samples
 
@@ -13,6 +14,7 @@ pub view Shelf() {
   live all = desk.pile.documents
 
   <Intake/>
+  <IgnoreList/>
   <section class="shelf" tabindex="-1">
     <header class="row">
       <h2>"{@all.size.with_noun("document", "documents")} in the pile"</h2>

@@ -1,0 +1,74 @@
+// The passages to ignore, and the form that adds one.
+import icons { Icon }
+import unicode
+import ./boilerplate { max_passages }
+import ./desk
+import ./samples
+
+// These outlast the form, so that a look at another screen doesn't lose what she typed.
+var typed = ""
+var problem: Text? = none
+
+pub live has_draft = not samples.looks_blank(@typed)
+
+pub view IgnoreList() {
+  fn submit() {
+    desk.list_passage(unicode.trim(@typed)) catch refusal {
+      @problem = refusal.explain()
+      return
+    }
+
+    @typed = ""
+    @problem = none
+  }
+
+  fn remove(passage: Text) {
+    desk.unlist_passage(passage)
+    @problem = none
+  }
+
+  <section class="ignore-list" id="passages" tabindex="-1">
+    <h2>"Passages to ignore"</h2>
+    <p class="lede">
+      "A disclaimer or a footer can make different documents look alike. List up to "
+      "{max_passages}, and their words are left out of the comparison wherever the whole passage "
+      "appears. No document is changed."
+    </p>
+    <form on.submit={submit()}>
+      <label>
+        "Paste a passage"
+        <textarea spellcheck="false" value={edit @typed} on.input={@problem = none}></textarea>
+      </label>
+      <button disabled={not @has_draft}>"Ignore this passage"</button>
+      if @problem is some(message) { <p class="alert danger" role="alert">{message}</p> }
+    </form>
+    if not desk.passages.is_empty() {
+      if not desk.is_ignoring {
+        <p class="alert warning">
+          "“Ignore passages” is off in the settings, so these still count."
+        </p>
+      }
+      <ul class="panel listed" aria-label="Listed passages">
+        for at, passage in desk.passages key at {
+          <Row passage={passage} documents={desk.holder_counts[at]}>
+            <button
+              class="ghost icon small"
+              aria-label="Remove passage {at + 1}"
+              on.click={remove(passage)}
+            >
+              <Icon name={icons.trash}/>
+            </button>
+          </Row>
+        }
+      </ul>
+    }
+  </section>
+}
+
+view Row(passage: Str, documents: Int, children: view()) {
+  <li>
+    <p tabindex="0" dir="auto">{passage}</p>
+    <small>"In {documents.with_noun("document", "documents")}"</small>
+    children()
+  </li>
+}

@@ -1,0 +1,117 @@
+import test_tabs { BrowserTab, TabStorageArea, css, open_tab, wait }
+import ./helpers { add_documents, ignore, open_pile }
+
+with test_tabs
+
+fn listed(tab: BrowserTab) -> List<Text> { tab.texts(css(".listed :is(p, small)")) }
+
+fn scores(tab: BrowserTab) -> Text { tab.texts(css(".running b")).join(" ") }
+
+const disclaimer = "This message and any files sent with it are confidential and meant only for the person named above."
+
+test "the switch is there while passages are listed, is saved, and is turned on by adding one" {
+  tab = open_tab("/?show=documents")
+  expect listed(tab) == [] and not tab.is_visible("Ignore passages")
+  ignore(tab, " {disclaimer}\n")
+  expect tab.is_checked("Ignore passages") and scores(tab) == "8 2 0"
+  expect tab.value("Paste a passage") == ""
+
+  tab.click("Ignore passages")
+  tab.reload()
+  expect not tab.is_checked("Ignore passages") and scores(tab) == "8 2 1"
+  expect listed(tab) == [disclaimer, "In 3 documents"]
+  expect tab.is_visible("“Ignore passages” is off in the settings, so these still count.")
+
+  ignore(tab, "Thank you")
+  expect not tab.is_checked("Ignore passages")
+  tab.type("Paste a passage", "")
+  ignore(tab, "Nobody wrote this")
+  expect tab.is_checked("Ignore passages") and tab.count(css(".ignore-list .alert")) == 0
+  expect listed(tab) == [disclaimer, "In 3 documents", "Nobody wrote this", "In 0 documents"]
+
+  tab.click("Remove passage 1")
+  expect listed(tab) == ["Nobody wrote this", "In 0 documents"] and scores(tab) == "8 2 1"
+  tab.click("Remove passage 1")
+  expect listed(tab) == [] and not tab.is_visible("Ignore passages")
+}
+
+test "the list outlasts Remove all and a reset, and applies to what's added or edited later" {
+  tab = open_tab("/?show=documents")
+  ignore(tab, "Sent from my phone")
+  tab.click("Scramble again")
+  tab.click("Reset the settings")
+  tab.click("Remove all")
+  add_documents(tab, ["One two three four. Sent from my phone.", "Mine"])
+  expect listed(tab) == ["Sent from my phone", "In 1 document"]
+
+  tab.click("Edit 2. Mine")
+  tab.type("Text", "Sent from my phone. Sent from my phone.")
+  tab.click("Save")
+  expect listed(tab) == ["Sent from my phone", "In 2 documents"]
+  expect tab.texts(css(".cards small")) == ["2 phrases", "Too short to compare"]
+
+  tab.click("Ignore passages")
+  tab.click("Scramble again")
+  tab.click("Reset the settings")
+  expect not tab.is_checked("Ignore passages")
+  expect tab.texts(css(".cards small")) == ["6 phrases", "4 phrases"]
+}
+
+test "a passage that's refused stays in the box, with the reason, and the list is as it was" {
+  set_time_limit(120s)
+  (count, passage, reason) = each(
+    (1, "SENT FROM MY PHONE!", "A passage with that wording is already listed."),
+    (1, "Thank you", "That passage is too short. It takes at least 3 words."),
+    (
+      1,
+      "a b {"c".repeat(39_997)}",
+      "That passage is too long. Cut it to 40 KB, or about 6,000 words.",
+    ),
+    (20, "One too many", "The list holds up to 20 passages. Remove one to make room."),
+  )
+
+  tab = open_pile(["Mine"])
+  ignore(tab, "Sent from my phone")
+  for n in 1..count { ignore(tab, "Passage number {n}") }
+  before = listed(tab)
+  ignore(tab, passage)
+  expect tab.texts(css(".ignore-list .alert")) == [reason]
+  expect before.size == 2 * count and listed(tab) == before
+  expect tab.value("Paste a passage") == passage
+}
+
+test "thirty different emails with one disclaimer are all kept once it's ignored" {
+  set_time_limit(120s)
+  footer = List.filled_by(112, n => "legal{n}").join(" ")
+  tab = open_pile(List.filled_by(30, n => "Item{n} went{n} out{n} today{n}.\n\n{footer}"))
+  ignore(tab, footer)
+  tab.click("Results")
+  expect tab.is_visible("Thinning would set aside 0 of 30 documents")
+  tab.click("Ignore passages")
+  expect tab.is_visible("Thinning would set aside 29 of 30 documents")
+}
+
+test "the list is saved for this tab alone, and removing a passage erases it" {
+  tab = open_tab("/?show=documents")
+  ignore(tab, "Deepwater told us")
+  wait(5s)
+  expect tab.stored(:session, "boilerplate")?.contains("Deepwater") == true
+  expect tab.stored_keys(:local) == []
+  tab.click("Remove passage 1")
+  wait(5s)
+  for area in TabStorageArea.all {
+    expect tab.stored_keys(area).all(key => tab.stored(area, key)?.contains("Deepwater") == false)
+  }
+}
+
+test "a reload asks first, on any screen, if a passage is half typed or couldn't be saved" {
+  (is_added, has_room) = each((false, true), (true, false), (true, true))
+  tab = open_tab("/?show=documents")
+  tab.set_storage_full(not has_room)
+  tab.paste("Paste a passage", disclaimer)
+  if is_added { tab.click("Ignore this passage") }
+  tab.click("Follow a pair")
+  expect scores(tab) == if is_added { "8 2 0" } else { "8 2 1" }
+  tab.reload()
+  expect tab.browser_messages() == if is_added and has_room { [] } else { ["Leave site?"] }
+}
