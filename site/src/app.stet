@@ -38,7 +38,7 @@ view Page(
     <Dials/>
     <main>
       match show {
-        :results => <Results/>
+        :results => <Results to_passages={link_to_passages(@a, @b)}/>
         :pair => <Following a={edit @a} b={edit @b} stage={edit @stage}/>
         :documents => <Shelf/>
       }
@@ -79,3 +79,5 @@ fn link_to(screen: Screen, a: Int, b: Int) -> Href {
 
   "/?show={screen.name}"
 }
+
+fn link_to_passages(a: Int, b: Int) -> Href { "{link_to(:documents, a, b)}#passages" }

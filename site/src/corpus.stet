@@ -121,3 +121,8 @@ pub fn Corpus.position(self, id: Int) -> Size? {
 
   @entries.find_where(entry => entry.document.id == id)
 }
+
+// How many words are ignored in each document, whether or not it's too short.
+pub fn Corpus.ignored_counts(self) -> List<Size> {
+  @entries.map(entry => count_ignored(entry.ignored)) + @too_short.map(short => short.ignored)
+}

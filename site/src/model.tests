@@ -107,6 +107,9 @@ pub fn Case.documents(self) -> List<Document> {
   @memos.map(memo => Document { id: memo.id, title: "Memo {memo.id}", text: memo.text })
 }
 
+data SavedList { passages: List<Text> }
+SavedList is Json
+
 data SavedPile { documents: List<Document> }
 SavedPile is Json
 
@@ -114,6 +117,10 @@ pub fn Case.open(self, address: Str) -> BrowserTab {
   tab = open_blank_tab()
   tab.store(:session, "pile", json.encode(SavedPile { documents: @documents() }))
   tab.store(:session, "settings", json.encode(@settings))
+  if not @passages.is_empty() {
+    tab.store(:session, "boilerplate", json.encode(SavedList { passages: @passage_texts() }))
+  }
+
   tab.visit(address)
   tab
 }
@@ -284,6 +291,12 @@ test "the piles that the page gets have each kind of pair, exact copies, ties an
   expect cases.any(
     it => it.pairs().any(pair => 100 * pair.shared == it.settings.threshold * pair.total)
   )
+}
+
+test "the piles with passages have pairs to compare, and memos that are left too short" {
+  cases = List.filled_by(page_seeds, seed => ignoring_case(seed))
+  expect cases.count(it => it.pairs().size > 0 and it.passages.size > 1) >= page_seeds / 4
+  expect cases.any(it => it.too_short().any(memo => it.ignored(memo).size > 0))
 }
 
 // Moves the page's sliders to other settings, and returns the case that it should then show.

@@ -29,3 +29,5 @@
 }
 
 .too-short q { max-height: 6rem; overflow: hidden; font-family: var(--font-typed); }
+
+.ignored { margin: 0 0 -1.4rem; }

@@ -6,7 +6,9 @@ import ./odds { Odds }
 import ./pair_table { PairTable }
 import ./report { Outcome }
 
-pub view Results() {
+// `to_passages` leads to the list of passages to ignore.
+pub view Results(to_passages: Href) {
+  if desk.is_ignoring { <Ignored to_passages={to_passages}/> }
   if desk.pairs.is_empty() {
     <p class="empty">
       "It takes two documents that are long enough to compare. "
@@ -19,6 +21,19 @@ pub view Results() {
   }
   <TooShort/>
   if not desk.pairs.is_empty() { <PairTable/> }
+}
+
+view Ignored(to_passages: Href) {
+  live counts = desk.findings.corpus.ignored_counts()
+  live words = @counts.sum(count => Int(count))
+
+  <p class="alert ignored">
+    <span>
+      "{@words.with_noun("word is", "words are")} ignored in "
+      "{@counts.count(count => count > 0).with_noun("document", "documents")}. "
+      <a href={to_passages}>"See the list"</a>
+    </span>
+  </p>
 }
 
 view Scoreboard() {
@@ -66,7 +81,13 @@ view TooShort() {
       </p>
       <ul>
         for short in @too_short key short.document.id {
-          <li><b>{short.document.name()}</b> <q>{short.document.text}</q></li>
+          <li>
+            <b>{short.document.name()}</b>
+            <q>{short.document.text}</q>
+            if short.ignored > 0 {
+              <small>"{short.ignored.with_noun("word", "words")} ignored"</small>
+            }
+          </li>
         }
       </ul>
     </section>

@@ -1,6 +1,7 @@
 import csv
-import test_tabs { BrowserTab, css }
-import ./model { Case, Judged, drawn_case, page_seeds }
+import test_tabs { BrowserTab, css, open_tab }
+import ./helpers { ignore, open_pile }
+import ./model { Case, Judged, drawn_case, ignoring_case, page_seeds }
 
 with test_tabs
 
@@ -14,6 +15,67 @@ test "the results match the plain model, before and after the settings change" {
   turned = drawn.turn_dials(tab, seed)
   expect_results(tab, turned)
   if not turned.pairs().is_empty() { expect_download(tab, turned) }
+}
+
+test "the results match the plain model while passages are ignored, and once they aren't" {
+  set_time_limit(120s)
+  seed = each(0..page_seeds)
+  drawn = ignoring_case(seed)
+  tab = drawn.open("/")
+  expect_results(tab, drawn)
+  if drawn.passages.is_empty() { return }
+
+  tab.press_in("Ignore passages", "space")
+  expect_results(tab, drawn_case(seed))
+}
+
+test "documents that are left too short say how many words they lost, and aren't set aside" {
+  tab = open_pile([
+    "Yes. Sent from my phone, please excuse typos.",
+    "No. Sent from my phone, please excuse typos.",
+    "Yes. Sent from my tablet, please excuse typos.",
+  ])
+  tab.click("Results")
+  expect tab.texts(css(".pair-table tbody tr:first-child td"))[2] == "5 of 7"
+  expect tab.texts(css(".losses li b")) == ["2. No. Sent from my phone, please excuse typos."]
+
+  tab.click("Documents")
+  ignore(tab, "Sent from my phone, please excuse typos")
+  expect tab.texts(css(".cards small"))
+    == ["Too short to compare", "Too short to compare", "6 phrases"]
+  tab.click("Results")
+  expect tab.texts(css(".too-short small")) == ["7 words ignored", "7 words ignored"]
+  expect tab.texts(css(".ignored")) == ["14 words are ignored in 2 documents. See the list"]
+  expect tab.count(css(".losses")) == 0
+
+  tab.visit("/?show=pair&a=2&b=3")
+  expect tab.has_text(css(".following .alert"), "takes 3 words. It has 7 words ignored.")
+}
+
+test "the link to the list keeps the pair that she's following" {
+  tab = open_tab("/?show=documents&a=11&b=12")
+  ignore(tab, "Nobody wrote this")
+  tab.click("Results")
+  expect tab.texts(css(".ignored")) == ["0 words are ignored in 0 documents. See the list"]
+  tab.click("See the list")
+  expect tab.address().ends_with("/?show=documents&a=11&b=12#passages")
+}
+
+fn expect_ignored_counts(tab: BrowserTab, drawn: Case) {
+  counts = drawn.memos.map(memo => Int(drawn.ignored(memo).size)).filter(count => count > 0)
+  documents = counts.size.with_noun("document", "documents")
+  expect tab.texts(css(".ignored")).join("")
+    == if drawn.passages.is_empty() {
+      ""
+    } else {
+      "{counts.sum()} words are ignored in {documents}. See the list"
+    }
+
+  expect tab.texts(css(".too-short small"))
+    == drawn.too_short()
+      .map(memo => drawn.ignored(memo).size)
+      .filter(count => count > 0)
+      .map(count => "{count} words ignored")
 }
 
 fn expect_download(tab: BrowserTab, drawn: Case) {
@@ -30,6 +92,7 @@ fn expect_results(tab: BrowserTab, drawn: Case) {
   pairs = drawn.pairs()
   expect tab.texts(css(".running b")) == drawn.scores()
   expect tab.texts(css(".too-short b")) == drawn.too_short().map(memo => memo.name())
+  expect_ignored_counts(tab, drawn)
   if pairs.is_empty() {
     expect tab.count(css(".score, .cluster, .losses, .pair-table")) == 0
     return
