@@ -1,7 +1,7 @@
 // The last stage: the exact count, and the passages that differ.
 import extra/diff_view
 import extra/prose_diff
-import ./parts { Sheet }
+import ./parts { IgnoredKey, Sheet }
 import ./phrases { Overlap }
 import ./settings { Threshold }
 import ./trace { Side, Trace }
@@ -12,6 +12,9 @@ pub view ExactStage(trace: Trace) {
     "make a pair near duplicates."
   </p>
   <Tally overlap={trace.pair.overlap} threshold={trace.settings.threshold}/>
+  if trace.has_ignored_words() {
+    <NothingIgnored overlap={trace.overlap_with_nothing_ignored()}/>
+  }
   <Differences trace={trace}/>
 }
 
@@ -45,6 +48,16 @@ view Tally(overlap: Overlap, threshold: Threshold) {
   </figure>
 }
 
+view NothingIgnored(overlap: Overlap) {
+  <p class="nothing-ignored">
+    "With nothing ignored, they share "
+    <b>
+      "{overlap.shared.with_commas()} of {overlap.total().with_noun("phrase", "phrases")} ({overlap.percent()}%)"
+    </b>
+    "."
+  </p>
+}
+
 view Differences(trace: Trace) {
   var shows_every_mark = false
 
@@ -65,6 +78,7 @@ view Differences(trace: Trace) {
       />
     </div>
   } else {
+    <IgnoredKey trace={trace}/>
     <div class="two-up">
       for side in Side.all { <Highlighted trace={trace} side={side}/> }
     </div>
@@ -77,13 +91,18 @@ fn heading(trace: Trace) -> Str {
     return "Only capitals, spacing, punctuation or symbols differ"
   }
 
+  if trace.has_same_remaining_words() { return "Only ignored passages differ" }
   "Where the wording differs"
 }
 
 view Highlighted(trace: Trace, side: Side) {
   <Sheet side={side} document={trace.version(side).entry.document}>
     for index, passage in trace.passages(side) key index {
-      if passage.differs { <mark>{passage.text}</mark> } else { {passage.text} }
+      match passage.marking {
+        :plain => "{passage.text}"
+        :ignored => <s>{passage.text}</s>
+        :differs => <mark>{passage.text}</mark>
+      }
     }
   </Sheet>
 }

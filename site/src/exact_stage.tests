@@ -1,4 +1,5 @@
 import test_tabs { BrowserTab, css, open_tab }
+import ./helpers { add_documents, ignore, open_pile }
 
 with test_tabs
 
@@ -89,4 +90,72 @@ test "both counts of a long pair's phrases have their commas" {
   common = List.filled_by(4997, n => "w{n}").join(" ")
   tab = open_exact_check("{common} a b c", "{common} d e f")
   expect tab.texts(css(".tally b")) == ["4,995 of 5,001 phrases shared (99%)."]
+}
+
+fn counts(tab: BrowserTab) -> List<Text> { tab.texts(css(".tally b, .nothing-ignored b")) }
+
+test "a footer in the middle of a sentence is struck through, and the pair is no exact copy" {
+  tab = open_pile([
+    "The bridge is not safe for school buses.",
+    "The bridge is not CITY OF PORT ALDER: CONFIDENTIAL safe for school buses. City of Port Alder, confidential.",
+  ])
+  ignore(tab, "City of Port Alder confidential")
+  expect tab.texts(css(".listed small")) == ["In 1 document"]
+  tab.click("Results")
+  tab.click(css(".losses a", text: "What's different"))
+  expect (tab.value("Document A"), tab.value("Document B")) == ("1", "2")
+  expect tab.texts(css(".sheet s"))
+    == ["CITY OF PORT ALDER: CONFIDENTIAL", "City of Port Alder, confidential"]
+  expect tab.count(css("mark")) == 0 and tab.count(css(".ignored-key")) == 1
+  expect counts(tab) == ["6 of 6 phrases shared (100%).", "4 of 15 phrases (26%)"]
+  expect tab.is_visible("8 of 8 shared") and tab.is_visible("Only ignored passages differ")
+
+  tab.click("Compare every character")
+  expect tab.texts(css("ins")).join(" ").contains("CITY OF PORT ALDER: CONFIDENTIAL")
+}
+
+test "passages that overlap are both ignored, in either order" {
+  passages: List<Text> = ["not for public release", "public release until Friday"]
+  first = each(0, 1)
+  tab = open_pile([
+    "Close the span today. Not for public release until Friday.",
+    "Close the span today.",
+  ])
+  for at in [first, 1 - first] { ignore(tab, passages[at]) }
+  tab.click("Results")
+  expect tab.has_text(css(".ignored"), "6 words are ignored in 1 document.")
+  tab.visit("/?show=pair&a=1&b=2&stage=exact")
+  expect counts(tab)[0] == "2 of 2 phrases shared (100%)."
+
+  tab.click("Documents")
+  tab.click("Remove passage {2 - first}")
+  tab.visit("/?show=pair&a=1&b=2&stage=exact")
+  expect counts(tab)[0] == "2 of 4 phrases shared (50%)."
+  expect tab.texts(css("mark")) == ["until Friday"]
+}
+
+test "closing up around one passage doesn't make a match for another" {
+  tab = open_pile([
+    "Please do not for internal use forward this memo",
+    "Please do not forward this memo",
+  ])
+  ignore(tab, "for internal use")
+  ignore(tab, "do not forward")
+  expect tab.texts(css(".listed small")) == ["In 1 document", "In 1 document"]
+  tab.visit("/?show=pair&a=1&b=2&stage=exact")
+  expect tab.texts(css(".sheet s")) == ["for internal use", "do not forward"]
+  expect counts(tab)[0] == "0 of 5 phrases shared (0%)."
+}
+
+test "a changed figure is all that's highlighted beside a passage that was listed earlier" {
+  tab = open_tab("/?show=documents")
+  ignore(tab, "Sent from my phone")
+  tab.click("Remove all")
+  add_documents(tab, [
+    "The harbor road paving contract goes to Corvane Brothers for $480,000. Sent from my phone.",
+    "The harbor road paving contract goes to Corvane Brothers for $840,000.",
+  ])
+  tab.visit("/?show=pair&a=1&b=2&stage=exact")
+  expect counts(tab) == ["9 of 11 phrases shared (81%).", "9 of 15 phrases (60%)"]
+  expect tab.texts(css("mark")) == ["480,000", "840,000"]
 }

@@ -34,3 +34,6 @@
   font: 0.88rem/1.7 var(--font-typed);
   white-space: pre-wrap;
 }
+
+.ignored-key { margin: 0; font-size: 0.88rem; }
+.ignored-key s, .sheet :global(s) { color: var(--muted-foreground); }

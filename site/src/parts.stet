@@ -49,3 +49,9 @@ pub view Sheet(side: Side, document: Document, children: view()) {
     <p tabindex="0" dir="auto">children()</p>
   </article>
 }
+
+pub view IgnoredKey(trace: Trace) {
+  if trace.has_ignored_words() {
+    <p class="ignored-key"><s>"Struck through"</s> " means ignored, as part of a passage on your list."</p>
+  }
+}

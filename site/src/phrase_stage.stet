@@ -1,6 +1,6 @@
 // The first stage: the two texts, and a window that slides along them a word at a time.
 import browser
-import ./parts { Holders, Letter, Sheet, number_text }
+import ./parts { Holders, IgnoredKey, Letter, Sheet, number_text }
 import ./ranking
 import ./signatures { phrase_number }
 import ./spots { Spot }
@@ -19,6 +19,7 @@ pub view PhraseStage(trace: Trace, spot: Spot, on.move: Spot, on.open: Size) {
     <Staircase trace={trace} spot={spot} on.move={on.move(value)}/>
     <Wins trace={trace} spot={spot} on.open={on.open(value)}/>
   </div>
+  <IgnoredKey trace={trace}/>
   <div class="two-up">
     for side in Side.all {
       <HeatedText trace={trace} side={side} spot={spot} on.move={on.move(value)}/>
@@ -117,18 +118,22 @@ view HeatedText(trace: Trace, side: Side, spot: Spot, on.move: Spot) {
   }
 
   <Sheet side={side} document={@version.entry.document}>
-    {@version.entry.document.text[..@version.words[0].start]}
-    for at, tile in @tiles key at {
-      // The slider does the same for the keyboard, without a tab stop at every word.
-      <span
-        role="presentation"
-        class="word"
-        class.framed={@start is some(start) and start <= at < start + @version.entry.length}
-        style.--heat="{tile.heat}%"
-        on.click={on.move(Spot { side, at })}
-      >
-        {tile.word}
-      </span>
+    {@version.entry.document.text[..@version.all_words[0].start]}
+    for index, tile in @tiles key index {
+      if tile.at is some(at) {
+        // The slider does the same for the keyboard, without a tab stop at every word.
+        <span
+          role="presentation"
+          class="word"
+          class.framed={@start is some(start) and start <= at < start + @version.entry.length}
+          style.--heat="{tile.heat}%"
+          on.click={on.move(Spot { side, at })}
+        >
+          {tile.word}
+        </span>
+      } else {
+        <s>{tile.word}</s>
+      }
       {tile.after}
     }
   </Sheet>

@@ -26,22 +26,31 @@ pub fn first_difference(trace: Trace) -> Spot {
   Spot { side: :a, at: 0 }
 }
 
-// A word as it's written, and the text after it. `heat` is the percentage of the phrases that it's
-// part of which the other document lacks.
-pub data Tile { word: Text, after: Text, heat: Int }
+// A word as it's written, and the text after it. `at` is its place among the remaining words, and
+// `heat` is the percentage of the phrases that it's part of which the other document lacks. A run
+// of ignored words makes one tile, which has no place.
+pub data Tile { word: Text, after: Text, at: Size? = none, heat: Int = 0 }
 
 pub fn tiles(trace: Trace, side: Side) -> List<Tile> {
   version = trace.version(side)
   text = version.entry.document.text
   is_shared = version.in_order.map(phrase => trace.shares(phrase))
-  List.filled_by(version.words.size, at => {
-    word = version.words[at]
-    next_start = version.words.get(at + 1)?.start else text.size
-    covering = is_shared[max(0, at + 1 - version.entry.length)..min(at + 1, is_shared.size)]
-    Tile {
-      word: text[word.start..word.end],
-      after: text[word.end..next_start],
-      heat: 100 * covering.count(shared => not shared) / covering.size,
+  var laid = List<Tile>(), at: Size = 0
+  for index, found in version.all_words {
+    word = text[found.start..found.end]
+    after = text[found.end..(version.all_words.get(index + 1)?.start else text.size)]
+    if not version.entry.ignored[index] {
+      covering = is_shared[max(0, at + 1 - version.entry.length)..min(at + 1, is_shared.size)]
+      heat = 100 * covering.count(shared => not shared) / covering.size
+      laid.push(Tile { word, after, at, heat })
+      at += 1
+    } else if edit laid.last() is some(run) and run.at is none {
+      run.word.add("{run.after}{word}")
+      run.after = after
+    } else {
+      laid.push(Tile { word, after })
     }
-  })
+  }
+
+  laid
 }

@@ -4,7 +4,7 @@ import ./buckets
 import ./corpus { Entry }
 import ./documents { Document }
 import ./matching { remaining }
-import ./phrases
+import ./phrases { Overlap }
 import ./report { Pair, Report }
 import ./settings { Settings }
 import ./signatures { Signature }
@@ -48,6 +48,10 @@ fn Version.of(report: Report, at: Size) -> Version {
 
 fn Version.wording(self) -> List<Spelling> { @words.map(word => word.spelling) }
 
+fn Version.full_wording(self) -> List<Spelling> { @all_words.map(word => word.spelling) }
+
+fn Version.all_phrases(self) -> Set<Text> { Set.of(phrases.cut(@full_wording(), @entry.length)) }
+
 pub data Trace { pair: Pair, settings: Settings, a: Version, b: Version }
 
 pub fn Trace.of(report: Report, first: Size, second: Size) -> Trace {
@@ -81,7 +85,17 @@ pub fn Trace.agrees_at(self, index: Size) -> Bool { @a.signature[index] == @b.si
 
 pub fn Trace.agreements(self) -> Int { signatures.agreements(@a.signature, @b.signature) }
 
-pub fn Trace.has_identical_wording(self) -> Bool { @a.wording() == @b.wording() }
+pub fn Trace.has_identical_wording(self) -> Bool { @a.full_wording() == @b.full_wording() }
+
+pub fn Trace.has_same_remaining_words(self) -> Bool { @a.wording() == @b.wording() }
+
+pub fn Trace.has_ignored_words(self) -> Bool {
+  @a.entry.ignored.has(true) or @b.entry.ignored.has(true)
+}
+
+pub fn Trace.overlap_with_nothing_ignored(self) -> Overlap {
+  Overlap.of(@a.all_phrases(), @b.all_phrases())
+}
 
 // The documents outside the pair that are in one side's bucket.
 pub fn Trace.neighbors(self, report: Report, side: Side, band: Size) -> List<Document> {
@@ -92,43 +106,53 @@ pub fn Trace.neighbors(self, report: Report, side: Side, band: Size) -> List<Doc
   members.filter(at => at != @pair.first and at != @pair.second).map(at => copy report.document(at))
 }
 
-pub data Passage { text: Text, differs: Bool }
+pub type Marking = plain | ignored | differs
 
-// One side's whole text, divided into what the other side has in the same order and what it lacks.
+pub data Passage { text: Text, marking: Marking }
+
+// One side's whole text, divided into what's ignored, what the other side has in the same order,
+// and what it lacks.
 pub fn Trace.passages(self, side: Side) -> List<Passage> {
   claim result.flat_map(passage => passage.text.bytes) == @version(side).entry.document.text
 
   version = @version(side)
   text = version.entry.document.text
   var passages = List<Passage>(), reached: Size = 0
-  for (start, end) in changed_spans(version.words, @changed_words(side)) {
-    passages.push(Passage { text: text[reached..start], differs: false })
-    passages.push(Passage { text: text[start..end], differs: true })
-    reached = end
+  for span in version.marked_spans(@markings(side)) {
+    passages.push(Passage { text: text[reached..span.start], marking: :plain })
+    passages.push(Passage { text: text[span.start..span.end], marking: span.marking })
+    reached = span.end
   }
 
-  passages.push(Passage { text: text[reached..], differs: false })
+  passages.push(Passage { text: text[reached..], marking: :plain })
   passages
 }
 
-fn Trace.changed_words(self, side: Side) -> List<Size> {
+// There's one for each remaining word.
+fn Trace.markings(self, side: Side) -> List<Marking> {
   diff.items(@a.wording(), @b.wording()).filter_map(change => match change {
-    :removed(at) if side == :a => at
-    :added(at) if side == :b => at
+    :same(_, _) => Marking.plain
+    :removed(_) if side == :a => Marking.differs
+    :added(_) if side == :b => Marking.differs
     else => none
   })
 }
 
-// Changed words that are next to each other make one span, from its first byte to its last.
-fn changed_spans(all: [Word], changed: [Size]) -> List<(Size, Size)> {
-  var spans = List<(Size, Size)>()
-  for index, at in changed {
-    if index > 0 and changed[index - 1] == at - 1 {
-      spans[spans.size - 1].1 = all[at].end
+data Span { start: Size, end: Size, marking: Marking }
+
+// Words that are next to each other and marked alike make one span, from its first byte to its
+// last.
+fn Version.marked_spans(self, markings: [Marking]) -> List<Span> {
+  var spans = List<Span>(), passed = 0
+  for at, word in @all_words {
+    marking = if @entry.ignored[at] { Marking.ignored } else { markings[passed] }
+    if marking != :ignored { passed += 1 }
+    if edit spans.last() is some(last) and last.marking == marking {
+      last.end = word.end
     } else {
-      spans.push((all[at].start, all[at].end))
+      spans.push(Span { start: word.start, end: word.end, marking })
     }
   }
 
-  spans
+  spans.filter(span => span.marking != :plain)
 }

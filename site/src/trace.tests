@@ -1,7 +1,16 @@
-import ./helpers { Token, most_in_common, text_of, trace_of }
+import ./helpers { Token, most_in_common, report_of, text_of, trace_of }
+import ./model { ignoring_case }
+
+fn Passage.differs(self) -> Bool { @marking == :differs }
 
 fn marked(trace: Trace, side: Side) -> Text {
-  trace.passages(side).map(it => if it.differs { "[{it.text}]" } else { it.text }).join("")
+  trace.passages(side)
+    .map(it => match it.marking {
+      :plain => it.text
+      :ignored => "<{it.text}>"
+      :differs => "[{it.text}]"
+    })
+    .join("")
 }
 
 test "differing words are marked on the side that has them" {
@@ -39,7 +48,7 @@ test "different amounts never have identical wording, and just the parts that di
       trace = trace_of("{before}{ours.join("")}{after}", "{before}{theirs.join("")}{after}", 1)
       expect (ours, theirs, trace.has_identical_wording()) == (ours, theirs, ours == theirs)
       for (side, own, other) in [(Side.a, ours, theirs), (Side.b, theirs, ours)] {
-        expect trace.passages(side).filter(it => it.differs).map(it => it.text).join("")
+        expect trace.passages(side).filter(it => it.differs()).map(it => it.text).join("")
           == own.filter(part => not other.has(part)).join("")
       }
     }
@@ -57,7 +66,7 @@ test "no text is lost, and what isn't marked is the same on both sides" (
   }
 
   unmarked = Side.all.map(side => {
-    trace.passages(side).filter(it => not it.differs).flat_map(it => words.wording(it.text))
+    trace.passages(side).filter(it => not it.differs()).flat_map(it => words.wording(it.text))
   })
 
   expect unmarked[0] == unmarked[1]
@@ -70,7 +79,7 @@ test "as few words as possible are marked, in passages that run from one word to
   (first, second) = ([Token.red] + a, b + [Token.fee])
   trace = trace_of("({text_of(first)})", "{text_of(second).upper_ascii().replace(" ", ", ")}.", 1)
   for (side, size) in [(Side.a, first.size), (Side.b, second.size)] {
-    marks = trace.passages(side).filter(it => it.differs)
+    marks = trace.passages(side).filter(it => it.differs())
     expect marks.sum(it => words.wording(it.text).size) == size - most_in_common(first, second)
     expect marks.all(it => not it.text.is_empty() and it.text.trim_chars(between) == it.text)
     expect not marked(trace, side).contains("] [") and not marked(trace, side).contains("], [")
@@ -85,7 +94,43 @@ test "a long document with many changes has just its changed words marked" {
   second = List.filled_by(3000, n => if n % 5 == 0 { "x{n}" } else { "w{n}" })
   trace = trace_of(first.join(" "), second.join(" "), 3)
   for (side, letter) in [(Side.a, "w"), (Side.b, "x")] {
-    expect trace.passages(side).filter(it => it.differs).map(it => copy it.text)
+    expect trace.passages(side).filter(it => it.differs()).map(it => copy it.text)
       == List.filled_by(600, n => "{letter}{5 * n}")
   }
+}
+
+test "an ignored passage is never marked as differing, even in the middle of a change" {
+  trace = trace_of(
+    "It is very, PAGE 1 OF 2, very bad. Page 1 of 2",
+    "It is page 1 of 2 bad",
+    2,
+    ignoring: ["page 1 of 2"],
+  )
+  expect marked(trace, :a) == "It is [very], <PAGE 1 OF 2>, [very] bad. <Page 1 of 2>"
+  expect marked(trace, :b) == "It is <page 1 of 2> bad"
+}
+
+test "just the ignored words are struck through, and the rest are compared by themselves" (
+  seed: u32,
+) {
+  drawn = ignoring_case(seed)
+  texts = drawn.memos.map(memo => copy memo.text)
+  report = report_of(texts, drawn.settings, ignoring: drawn.passage_texts())
+  [a, b, ..] = drawn.compared() else return
+  trace = Trace.of(report, 0, 1)
+  common = most_in_common(drawn.remaining(a), drawn.remaining(b))
+  for (side, memo) in [(Side.a, a), (Side.b, b)] {
+    passages = trace.passages(side)
+    expect passages.map(it => it.text).join("") == memo.text
+    expect words_in(passages.filter(it => it.marking == :ignored)) == drawn.ignored(memo)
+    expect words_in(passages.filter(it => it.marking != :ignored)) == drawn.remaining(memo)
+    expect words_in(passages.filter(it => it.differs())).size == drawn.remaining(memo).size - common
+  }
+
+  expect trace.overlap_with_nothing_ignored()
+    == trace_of(a.text, b.text, drawn.settings.phrase_length).pair.overlap
+}
+
+fn words_in(passages: [Passage]) -> List<Text> {
+  passages.flat_map(it => words.wording(it.text)).map(word => Text(word))
 }

@@ -1,7 +1,7 @@
 import random
 import test_tabs { BrowserTab, css }
 import ./helpers { most_in_common }
-import ./model { Case, Judged, Memo, drawn_case, number_of, page_seeds }
+import ./model { Case, Judged, Memo, drawn_case, ignoring_case, number_of, page_seeds }
 import ./words { wording }
 
 with test_tabs
@@ -9,8 +9,16 @@ with test_tabs
 test "each stage of a pair matches the plain model, whichever document is A" {
   set_time_limit(120s)
   seed = each(0..page_seeds)
-  drawn = drawn_case(seed)
+  expect_stages(drawn_case(seed), seed)
+}
 
+test "each stage of a pair matches the plain model while passages are ignored" {
+  set_time_limit(120s)
+  seed = each(0..page_seeds)
+  expect_stages(ignoring_case(seed), seed)
+}
+
+fn expect_stages(drawn: Case, seed: Int) {
   // The seeds take turns to ask for each kind of pair.
   wanted = ["Near duplicate", "Missed pair", "False lead", "Rightly passed over"][seed % 4]
   var rng = random.new(seed), pairs = drawn.pairs()
@@ -20,7 +28,12 @@ test "each stage of a pair matches the plain model, whichever document is A" {
 
   tab = drawn.open("/?show=pair&a={pair.a.id}&b={pair.b.id}")
   expect_summary(tab, drawn, pair)
-  expect_phrases(tab, drawn, pair, rng.below(pair.a.words.size - drawn.settings.phrase_length + 1))
+  expect_phrases(
+    tab,
+    drawn,
+    pair,
+    rng.below(drawn.remaining(pair.a).size - drawn.settings.phrase_length + 1),
+  )
   tab.click("Next: Signatures")
   expect_signatures(tab, drawn, pair, rng.below(drawn.signature(pair.a).size))
   tab.click("Next: Buckets")
@@ -45,18 +58,28 @@ fn expect_summary(tab: BrowserTab, drawn: Case, pair: Judged) {
   ]
 }
 
-// Each sheet has its own document's whole text. The browser may set the spaces differently.
-fn expect_whole_texts(tab: BrowserTab, pair: Judged) {
+// Each sheet has its own document's whole text, with its ignored words struck through. The browser
+// may set the spaces differently.
+fn expect_whole_texts(tab: BrowserTab, drawn: Case, pair: Judged) {
   expect tab.texts(css(".sheet p")).map(text => text.words().list().join(""))
     == [pair.a, pair.b].map(memo => memo.text.words().list().join(""))
+  for (side, memo) in [("a", pair.a), ("b", pair.b)] {
+    expect wording(tab.texts(css("[data-side={side}] s")).join(" ")) == drawn.ignored(memo)
+  }
+
+  expect tab.is_visible(css(".ignored-key")) == has_ignored_words(drawn, pair)
+}
+
+fn has_ignored_words(drawn: Case, pair: Judged) -> Bool {
+  drawn.ignored(pair.a).size + drawn.ignored(pair.b).size > 0
 }
 
 fn expect_phrases(tab: BrowserTab, drawn: Case, pair: Judged, at: Int) {
-  expect_whole_texts(tab, pair)
+  expect_whole_texts(tab, drawn, pair)
   tab.click("Slide along A")
   tab.type("Word that the phrase starts at", "{at + 1}")
 
-  phrase = pair.a.words[at..at + drawn.settings.phrase_length]
+  phrase = drawn.remaining(pair.a)[at..at + drawn.settings.phrase_length]
   is_shared = drawn.phrases(pair.b).has(phrase)
   expect tab.texts(css(".staircase [aria-current=true] :is(.phrase, .number, .holders)")) == [
     phrase.join(" "),
@@ -129,12 +152,23 @@ fn expect_exact_check(tab: BrowserTab, drawn: Case, pair: Judged) {
   ending = if pair.shared >= needed { "meets it" } else { "is {needed - pair.shared} short" }
   expect tab.has_text(css(".tally figcaption"), "takes {needed}, so the pair {ending}.")
 
-  expect_whole_texts(tab, pair)
+  whole = Case { ..drawn, passages: [] }.judge(pair.a, pair.b)
+  expect tab.texts(css(".nothing-ignored b")).join("")
+    == if has_ignored_words(drawn, pair) {
+      "{whole.shared} of {whole.total.with_noun("phrase", "phrases")} ({whole.percent()}%)"
+    } else {
+      ""
+    }
+
+  expect_whole_texts(tab, drawn, pair)
+  (ours, theirs) = (drawn.remaining(pair.a), drawn.remaining(pair.b))
   for (side, memo) in [("a", pair.a), ("b", pair.b)] {
     expect wording(tab.texts(css("[data-side={side}] mark")).join(" ")).size
-      == memo.words.size - most_in_common(pair.a.words, pair.b.words)
+      == drawn.remaining(memo).size - most_in_common(ours, theirs)
   }
 
   expect tab.is_visible("These are exact copies") == (pair.a.text == pair.b.text)
-  expect tab.is_visible("Where the wording differs") == (pair.a.words != pair.b.words)
+  expect tab.is_visible("Where the wording differs") == (ours != theirs)
+  expect tab.is_visible("Only ignored passages differ")
+    == (ours == theirs and pair.a.words != pair.b.words)
 }
