@@ -9,6 +9,7 @@ import ./reading { Reading }
 import ./report { Outcome, Report }
 import ./samples
 import ./settings { Settings }
+import ./suggestions { suggest }
 import ./words { wording }
 
 live saved_pile = storage.slot("pile", pile_of_memos(), area: :session)
@@ -27,6 +28,8 @@ live patterns = @passages.map(passage => Pattern(wording(passage)))
 
 // For each passage, how many documents have it, even while the switch is off.
 pub live holder_counts = @patterns.map(pattern => @readings.count(it => pattern.is_in(it.wording)))
+
+pub live suggested = suggest(@readings, @patterns)
 
 // This is a value of its own so that the other settings don't make the corpus again.
 live phrase_length = @chosen.phrase_length

@@ -18,3 +18,6 @@ li p {
   overflow-wrap: anywhere;
   white-space: pre-wrap;
 }
+
+h3 { margin: 0.4rem 0 0; font-size: 1.15rem; }
+ul.suggested { border-style: dashed; background: none; }

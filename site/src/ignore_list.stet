@@ -1,6 +1,7 @@
 // The passages to ignore, and the form that adds one.
 import icons { Icon }
 import unicode
+import widgets/toasts
 import ./boilerplate { max_passages }
 import ./desk
 import ./samples
@@ -62,7 +63,32 @@ pub view IgnoreList() {
         }
       </ul>
     }
+    if not desk.suggested.is_empty() { <Suggestions/> }
   </section>
+}
+
+view Suggestions() {
+  fn accept(passage: Text) {
+    desk.list_passage(passage) catch refusal { toasts.show(refusal.explain(), kind: :error) }
+  }
+
+  <h3>"Suggestions"</h3>
+  <p class="lede">
+    "Several documents have these paragraphs. Read each one first, since a form letter can be the story."
+  </p>
+  <ul class="panel suggested" aria-label="Suggestions">
+    for at, suggestion in desk.suggested {
+      <Row passage={suggestion.text} documents={suggestion.documents}>
+        <button
+          class="small"
+          aria-label="Ignore suggestion {at + 1}"
+          on.click={accept(suggestion.text)}
+        >
+          "Ignore"
+        </button>
+      </Row>
+    }
+  </ul>
 }
 
 view Row(passage: Str, documents: Int, children: view()) {

@@ -1,9 +1,12 @@
 import test_tabs { BrowserTab, TabStorageArea, css, open_tab, wait }
 import ./helpers { add_documents, ignore, open_pile }
+import ./words { wording }
 
 with test_tabs
 
 fn listed(tab: BrowserTab) -> List<Text> { tab.texts(css(".listed :is(p, small)")) }
+
+fn suggested(tab: BrowserTab) -> List<Text> { tab.texts(css(".suggested :is(p, small)")) }
 
 fn scores(tab: BrowserTab) -> Text { tab.texts(css(".running b")).join(" ") }
 
@@ -114,4 +117,48 @@ test "a reload asks first, on any screen, if a passage is half typed or couldn't
   expect scores(tab) == if is_added { "8 2 0" } else { "8 2 1" }
   tab.reload()
   expect tab.browser_messages() == if is_added and has_room { [] } else { ["Leave site?"] }
+}
+
+test "the memos suggest their disclaimer, and ignoring it clears the false lead" {
+  set_time_limit(120s)
+  heading = "To: Office of the Mayor From: Department of Public Works"
+  tab = open_tab("/")
+  tab.click("See 2 suggested passages to ignore")
+  first = suggested(tab)[0]
+  expect first.starts_with(disclaimer) and wording(first).size == 51
+  expect suggested(tab)[1..] == ["In 3 documents", heading, "In 3 documents"]
+  expect listed(tab) == [] and scores(tab) == "8 2 1"
+
+  tab.click("Ignore suggestion 1")
+  expect listed(tab) == [first, "In 3 documents"] and suggested(tab) == [heading, "In 3 documents"]
+  tab.click("Results")
+  expect tab.texts(css(".ignored")) == ["153 words are ignored in 3 documents. See the list"]
+  expect tab.is_visible("See 1 suggested passage to ignore") and scores(tab) == "8 2 0"
+
+  tab.visit("/?show=pair&a=11&b=12&stage=exact")
+  expect tab.texts(css(".verdict, .tally b, .nothing-ignored b"))
+    == ["Rightly passed over", "0 of 49 phrases shared (0%).", "49 of 102 phrases (48%)"]
+  tab.click("Ignore passages")
+  expect tab.texts(css(".verdict, .tally b, .nothing-ignored b, s"))
+    == ["False lead", "49 of 102 phrases shared (48%)."]
+
+  tab.click("Documents")
+  tab.reload()
+  expect listed(tab) == [first, "In 3 documents"] and not tab.is_checked("Ignore passages")
+  tab.click("Ignore suggestion 1")
+  expect tab.is_checked("Ignore passages") and not tab.is_visible("Suggestions")
+  tab.click("Results")
+  expect tab.count(css(".suggesting")) == 0 and tab.count(css(".ignored")) == 1
+}
+
+test "a full list refuses a suggestion too, and what she typed stays in the box" {
+  set_time_limit(120s)
+  tab = open_tab("/?show=documents")
+  for n in 0..20 { ignore(tab, "Passage number {n}") }
+  before = (listed(tab), suggested(tab))
+  tab.paste("Paste a passage", "Half a thought")
+  tab.click("Ignore suggestion 1")
+  expect tab.is_visible("The list holds up to 20 passages. Remove one to make room.")
+  expect before.0.size == 40 and (listed(tab), suggested(tab)) == before
+  expect tab.value("Paste a passage") == "Half a thought"
 }

@@ -30,4 +30,6 @@
 
 .too-short q { max-height: 6rem; overflow: hidden; font-family: var(--font-typed); }
 
-.ignored { margin: 0 0 -1.4rem; }
+.passage-notes { margin-bottom: -1.2rem; padding: 0.5rem 1rem; border-left: 4px solid var(--primary); background: var(--sheet); }
+.passage-notes p { margin: 0.2rem 0; }
+.ignored { font-weight: 600; }

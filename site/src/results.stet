@@ -8,7 +8,17 @@ import ./report { Outcome }
 
 // `to_passages` leads to the list of passages to ignore.
 pub view Results(to_passages: Href) {
-  if desk.is_ignoring { <Ignored to_passages={to_passages}/> }
+  if desk.is_ignoring or not desk.suggested.is_empty() {
+    <div class="passage-notes">
+      if desk.is_ignoring { <Ignored to_passages={to_passages}/> }
+      if not desk.suggested.is_empty() {
+        <p class="suggesting">
+          "Several documents have the same paragraph, which can make them look alike. "
+          <a href={to_passages}>"See {desk.suggested.size.with_noun("suggested passage", "suggested passages")} to ignore"</a>
+        </p>
+      }
+    </div>
+  }
   if desk.pairs.is_empty() {
     <p class="empty">
       "It takes two documents that are long enough to compare. "
@@ -27,12 +37,10 @@ view Ignored(to_passages: Href) {
   live counts = desk.findings.corpus.ignored_counts()
   live words = @counts.sum(count => Int(count))
 
-  <p class="alert ignored">
-    <span>
+  <p class="ignored">
       "{@words.with_noun("word is", "words are")} ignored in "
       "{@counts.count(count => count > 0).with_noun("document", "documents")}. "
       <a href={to_passages}>"See the list"</a>
-    </span>
   </p>
 }
 
