@@ -5,3 +5,17 @@
 
 h3 { margin: 0; font-size: 1.2rem; }
 mark { padding: 0.1em 0; background: var(--marker); color: inherit; }
+mark.current { outline: 2px solid var(--ink); }
+
+/* This is a caret, where the other document's words would be. It takes up no room. */
+.gap.current { margin: 0 -1px; border-left: 2px solid var(--ink); outline: 3px solid var(--marker); }
+
+.side-by-side { display: grid; gap: 0.7rem; container-type: inline-size; scroll-margin-top: 0.5rem; }
+.stepper b { min-width: 9.5em; }
+
+/* The buttons and both sheets fit in the window, whether they're side by side or stacked. */
+.two-up { --sheet-height: clamp(6rem, 100dvh - 18rem, 26rem); }
+
+@container (width < 37rem) {
+  .two-up { --sheet-height: clamp(6rem, 50dvh - 12rem, 26rem); }
+}

@@ -1,4 +1,6 @@
 // The last stage: the exact count, and the passages that differ.
+import browser
+import icons { Icon }
 import extra/diff_view
 import extra/prose_diff
 import ./parts { IgnoredKey, Sheet }
@@ -79,10 +81,62 @@ view Differences(trace: Trace) {
     </div>
   } else {
     <IgnoredKey trace={trace}/>
-    <div class="two-up">
-      for side in Side.all { <Highlighted trace={trace} side={side}/> }
-    </div>
+    <SideBySide trace={trace}/>
   }
+}
+
+view SideBySide(trace: Trace) {
+  var wanted: Size? = none
+
+  live count = trace.differences().size
+
+  // An edit or the switch can leave fewer differences.
+  live current = if @wanted is some(index) and index < @count { index } else { none }
+
+  action go_to(index: Size) {
+    restart if running
+
+    @wanted = index
+    await next_draw()
+    for side in Side.all { scroll_to_current(side) }
+    Window.scroll_into_view("side-by-side")
+  }
+
+  <div class="side-by-side" id="side-by-side">
+    if @count > 0 {
+      <div class="row stepper" role="group" aria-label="Differences">
+        <b role="status">
+          if @current is some(index) {
+            "Difference {(index + 1).with_commas()} of {@count.with_commas()}"
+          } else {
+            "{@count.with_noun("difference", "differences")}"
+          }
+        </b>
+        <button class="small" on.click={go_to(((@current else 0) - 1).floor_mod(@count))}>
+          <Icon name={icons.chevron_up}/>"Previous"
+        </button>
+        <button
+          class="small"
+          on.click={go_to(if @current is some(index) { (index + 1) % @count } else { 0 })}
+        >
+          <Icon name={icons.chevron_down}/>"Next"
+        </button>
+      </div>
+    }
+    <div class="two-up">
+      for side in Side.all {
+        <Highlighted trace={trace} side={side} current={@current}/>
+      }
+    </div>
+  </div>
+}
+
+// The difference starts a third of the way down each sheet, so that the two are level.
+fn scroll_to_current(side: Side) {
+  place = document.query_selector(".sheet[data-side={side.name}] .current") else return
+  paper = place.parent_element else return
+  (inner, outer) = (place.get_bounding_client_rect(), paper.get_bounding_client_rect())
+  paper.scroll_top += inner.top - outer.top - outer.height / 3.0
 }
 
 fn heading(trace: Trace) -> Str {
@@ -95,13 +149,16 @@ fn heading(trace: Trace) -> Str {
   "Where the wording differs"
 }
 
-view Highlighted(trace: Trace, side: Side) {
+view Highlighted(trace: Trace, side: Side, current: Size?) {
+  live passages = trace.passages(side)
+
   <Sheet side={side} document={trace.version(side).entry.document}>
-    for index, passage in trace.passages(side) key index {
+    for index, passage in @passages key index {
       match passage.marking {
         :plain => "{passage.text}"
         :ignored => <s>{passage.text}</s>
-        :differs => <mark>{passage.text}</mark>
+        :differs(number) => <mark class.current={number == current}>{passage.text}</mark>
+        :lacks(number) => <span class="gap" class.current={number == current}></span>
       }
     }
   </Sheet>

@@ -157,5 +157,50 @@ test "a changed figure is all that's highlighted beside a passage that was liste
   ])
   tab.visit("/?show=pair&a=1&b=2&stage=exact")
   expect counts(tab) == ["9 of 11 phrases shared (81%).", "9 of 15 phrases (60%)"]
-  expect tab.texts(css("mark")) == ["480,000", "840,000"]
+  expect tab.texts(css("mark")) == ["480,000", "840,000"] and tab.is_visible("1 difference")
+}
+
+// Whether the current difference can be seen on one side, both in its sheet and in the window.
+fn is_in_view(tab: BrowserTab, side: Str, window_height: Int) -> Bool {
+  place = tab.bounding_box(css(".sheet[data-side={side}] .current"))
+  paper = tab.bounding_box(css(".sheet[data-side={side}] p"))
+  place.height > 0.0
+    and max(paper.y, 0.0) <= place.y
+    and place.y + place.height <= min(paper.y + paper.height, F64(window_height))
+}
+
+test "stepping brings each difference of two long documents into view on both sides" {
+  set_time_limit(120s)
+  (width, height) = each((1280, 720), (900, 600), (390, 740))
+  first = List.filled_by(5000, n => "w{n + 1}").join(" ")
+  tab = open_exact_check(first, first.replace("w2500", "changed").replace("w4900 ", ""))
+  tab.resize(width, height)
+  expect tab.texts(css(".stepper b")) == ["2 differences"]
+
+  for (button, number) in [
+    ("Next", 1), ("Next", 2), ("Next", 1), ("Previous", 2), ("Previous", 1),
+  ] {
+    tab.click(button)
+    expect tab.texts(css(".stepper b")) == ["Difference {number} of 2"]
+    expect tab.texts(css("mark.current"))
+      == if number == 1 { ["w2500", "changed"] } else { ["w4900"] }
+    expect is_in_view(tab, "a", height) and is_in_view(tab, "b", height)
+    expect tab.bounding_box(button).y >= 0.0
+  }
+}
+
+test "the count of differences follows the switch, and there's nothing to step to if there are none" {
+  tab = open_pile(["One two three four five. Sent from my phone", "One two THREE for five"])
+  ignore(tab, "Sent from my phone")
+  tab.click("Ignore passages")
+  tab.visit("/?show=pair&a=1&b=2&stage=exact")
+  tab.click("Previous")
+  expect tab.texts(css(".stepper b")) == ["Difference 2 of 2"]
+  tab.click("Ignore passages")
+  expect tab.texts(css(".stepper b")) == ["1 difference"] and tab.count(css(".current")) == 0
+
+  tab.click("Edit B")
+  tab.type("Text", "One two three four five")
+  tab.click("Save")
+  expect tab.count(css(".stepper")) == 0
 }

@@ -27,7 +27,7 @@
 .sheet h3 { display: flex; gap: 0.5rem; align-items: center; margin: 0 1.2rem 0.4rem; font-size: 1.05rem; }
 
 .sheet p {
-  max-height: 26rem;
+  max-height: var(--sheet-height, 26rem);
   margin: 0;
   padding: 0.3rem 1.2rem;
   overflow-y: auto;

@@ -106,7 +106,35 @@ pub fn Trace.neighbors(self, report: Report, side: Side, band: Size) -> List<Doc
   members.filter(at => at != @pair.first and at != @pair.second).map(at => copy report.document(at))
 }
 
-pub type Marking = plain | ignored | differs
+// Some of one side's remaining words, up to but not including `to`.
+pub data Stretch { from: Size, to: Size }
+
+// What each side has between two words that they have in common. One of them may have nothing.
+pub data Difference { a: Stretch, b: Stretch }
+
+pub fn Trace.differences(self) -> List<Difference> {
+  var found = List<Difference>(), next_a: Size = 0, next_b: Size = 0
+  in_common = diff.items(@a.wording(), @b.wording()).filter_map(change => match change {
+    :same(in_a, in_b) => (in_a, in_b)
+    else => none
+  })
+
+  for (in_a, in_b) in in_common + [(@a.words.size, @b.words.size)] {
+    if in_a > next_a or in_b > next_b {
+      found.push(Difference {
+        a: Stretch { from: next_a, to: in_a },
+        b: Stretch { from: next_b, to: in_b },
+      })
+    }
+
+    (next_a, next_b) = (in_a + 1, in_b + 1)
+  }
+
+  found
+}
+
+// The number is a difference's index. `lacks` has no text, and is where the other side's would be.
+pub type Marking = plain | ignored | differs(Size) | lacks(Size)
 
 pub data Passage { text: Text, marking: Marking }
 
@@ -118,7 +146,8 @@ pub fn Trace.passages(self, side: Side) -> List<Passage> {
   version = @version(side)
   text = version.entry.document.text
   var passages = List<Passage>(), reached: Size = 0
-  for span in version.marked_spans(@markings(side)) {
+  stretches = @differences().map(difference => if side == :a { difference.a } else { difference.b })
+  for span in version.marked_spans(stretches) {
     passages.push(Passage { text: text[reached..span.start], marking: :plain })
     passages.push(Passage { text: text[span.start..span.end], marking: span.marking })
     reached = span.end
@@ -128,21 +157,20 @@ pub fn Trace.passages(self, side: Side) -> List<Passage> {
   passages
 }
 
-// There's one for each remaining word.
-fn Trace.markings(self, side: Side) -> List<Marking> {
-  diff.items(@a.wording(), @b.wording()).filter_map(change => match change {
-    :same(_, _) => Marking.plain
-    :removed(_) if side == :a => Marking.differs
-    :added(_) if side == :b => Marking.differs
-    else => none
-  })
-}
-
 data Span { start: Size, end: Size, marking: Marking }
 
 // Words that are next to each other and marked alike make one span, from its first byte to its
 // last.
-fn Version.marked_spans(self, markings: [Marking]) -> List<Span> {
+fn Version.marked_spans(self, stretches: [Stretch]) -> List<Span> {
+  var markings = List.filled(@words.size, Marking.plain), gaps = List<Span>()
+  for index, stretch in stretches {
+    markings[stretch.from..stretch.to].fill(:differs(index))
+    if stretch.from == stretch.to {
+      place = @words.get(stretch.to)?.start else @words[stretch.to - 1].end
+      gaps.push(Span { start: place, end: place, marking: :lacks(index) })
+    }
+  }
+
   var spans = List<Span>(), passed = 0
   for at, word in @all_words {
     marking = if @entry.ignored[at] { Marking.ignored } else { markings[passed] }
@@ -154,5 +182,5 @@ fn Version.marked_spans(self, markings: [Marking]) -> List<Span> {
     }
   }
 
-  spans.filter(span => span.marking != :plain)
+  (gaps + spans.filter(span => span.marking != :plain)).sorted_by(span => span.start)
 }

@@ -1,14 +1,14 @@
 import ./helpers { Token, most_in_common, report_of, text_of, trace_of }
 import ./model { ignoring_case }
 
-fn Passage.differs(self) -> Bool { @marking == :differs }
+fn Passage.differs(self) -> Bool { @marking is :differs(_) }
 
 fn marked(trace: Trace, side: Side) -> Text {
   trace.passages(side)
     .map(it => match it.marking {
-      :plain => it.text
+      :plain | :lacks(_) => it.text
       :ignored => "<{it.text}>"
-      :differs => "[{it.text}]"
+      :differs(_) => "[{it.text}]"
     })
     .join("")
 }
@@ -133,4 +133,44 @@ test "just the ignored words are struck through, and the rest are compared by th
 
 fn words_in(passages: [Passage]) -> List<Text> {
   passages.flat_map(it => words.wording(it.text)).map(word => Text(word))
+}
+
+fn numbered(trace: Trace, side: Side) -> Text {
+  trace.passages(side)
+    .map(it => match it.marking {
+      :plain | :ignored => it.text
+      :differs(index) | :lacks(index) => "[{index}{it.text}]"
+    })
+    .join("")
+}
+
+test "each difference has a place on both sides, and an ignored passage doesn't make it two" {
+  trace = trace_of("New: a b, x y z, c d e. X y z", "“a d f e g”", 1, ignoring: ["x y z"])
+  expect trace.differences().size == 4
+  expect numbered(trace, :a) == "[0New]: a [1b], x y z, [1c] d [2]e[3]. X y z"
+  expect numbered(trace, :b) == "“[0]a [1]d [2f] e [3g]”"
+}
+
+test "the differences are in the same places among the words that both sides have" (
+  a: List<Token>,
+  b: List<Token>,
+) {
+  trace = trace_of("桥{text_of(a)}", "{text_of(b)}桥", 1, ignoring: ["red tape fee"])
+  outlines = Side.all.map(side => {
+    var outline = List<Text>()
+    for passage in trace.passages(side) {
+      match passage.marking {
+        :plain => outline.append(words_in([passage]))
+        :differs(index) | :lacks(index) if outline.last() != "#{index}" => outline.push("#{index}")
+        else => {}
+      }
+    }
+
+    outline
+  })
+
+  expect outlines[0] == outlines[1]
+  expect outlines[0].filter(it => it.starts_with("#"))
+    == List.filled_by(trace.differences().size, index => "#{index}")
+  expect outlines[0].map(it => it.first_bytes(1)).join(" ").contains("# #") == false
 }
