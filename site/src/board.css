@@ -1,6 +1,6 @@
 .clusters { columns: 19rem; column-gap: 0.8rem; }
 
-.cluster {
+.cluster, .large-cluster {
   display: flex;
   margin-bottom: 0.8rem;
   padding: 0.5rem 0.8rem 0.5rem 0.6rem;
@@ -32,6 +32,11 @@
   -webkit-box-orient: vertical;
   -webkit-line-clamp: 2;
 }
+
+.large-cluster { display: grid; grid-template-columns: minmax(0, 1fr); gap: 0.5rem; padding: 0.8rem 1rem; column-span: all; }
+.large-cluster h3 { margin: 0; font-size: 1.15rem; }
+.large-cluster > p { margin: 0; overflow-wrap: anywhere; }
+.large-cluster > .legend li { color: var(--tone); font-size: 1rem; }
 
 .thread { fill: none; stroke: var(--tone); stroke-width: 2.5; stroke-linecap: round; }
 [data-outcome="missed"] .thread { stroke-dasharray: 6 6; }

@@ -1,6 +1,9 @@
 // The linked documents, with a thread between the two of each pair.
+import icons { Icon }
+import extra/data_table { Query }
 import ./clusters { Cluster, clusters_of }
 import ./desk
+import ./pair_table { PairTable, first_query }
 import ./parts { pair_link }
 import ./report { Outcome, Pair }
 
@@ -11,6 +14,14 @@ const margin = 8
 
 // A larger cluster's threads have no labels, and are stretched to whatever room there is.
 const most_rows_spanned = 3
+
+// Past this, the threads would merge, so a cluster is summed up instead.
+const most_members_drawn = 8
+const members_named = 3
+
+// The search in each large cluster that's open, by its first document's number. This is outside the
+// view, so that the cluster is still open after she has followed one of its pairs.
+var opened = Map<Int, Query>()
 
 pub view Board() {
   // The crowded clusters take a whole row each, so they go first.
@@ -25,7 +36,13 @@ pub view Board() {
     </p>
     <Key/>
     <div class="clusters">
-      for cluster in @clusters key cluster.members[0] { <ClusterCard cluster={cluster}/> }
+      for cluster in @clusters key cluster.members[0] {
+        if cluster.members.size > most_members_drawn {
+          <LargeCluster cluster={cluster}/>
+        } else {
+          <ClusterCard cluster={cluster}/>
+        }
+      }
     </div>
     if @unlinked > 0 {
       <p class="muted unlinked">
@@ -46,6 +63,42 @@ view Key() {
       </li>
     }
   </ul>
+}
+
+view LargeCluster(cluster: Cluster) {
+  live first = desk.findings.document(cluster.members[0])
+  live named = cluster.members[..members_named].map(member => desk.findings.document(member).name())
+
+  fn toggle() {
+    if @opened.swap_remove(@first.id) is none { @opened[@first.id] = first_query }
+  }
+
+  <div class="large-cluster">
+    <header class="row">
+      <h3>"A cluster of {cluster.members.size} documents"</h3>
+      <button class="small end" aria-expanded={@opened.has(@first.id)} on.click={toggle()}>
+        <Icon name={if @opened.has(@first.id) { icons.chevron_up } else { icons.chevron_down }}/>
+        "{if @opened.has(@first.id) { "Hide" } else { "Show" }} its {cluster.links.size.with_commas()} pairs"
+      </button>
+    </header>
+    <p class="muted">"{@named.join("; ")}; and {cluster.members.size - members_named} more"</p>
+    <ul class="legend">
+      for outcome in Outcome.all if outcome != :passed_over {
+        <li data-outcome={outcome}>
+          {outcome.plural} " "
+          <b>{cluster.links.count(link => link.outcome == outcome).with_commas()}</b>
+        </li>
+      }
+    </ul>
+    if @opened.get(@first.id) is some(query) {
+      <PairTable
+        pairs={cluster.links}
+        label="Pairs in the cluster of {@first.name()}"
+        query={query}
+        on.query={@opened[@first.id] = value}
+      />
+    }
+  </div>
 }
 
 view ClusterCard(cluster: Cluster) {

@@ -9,7 +9,7 @@ import ./parts { Verdict, pair_link }
 import ./report { Outcome, Pair }
 
 data Row {
-  // The pair's place in `desk.pairs`.
+  // The pair's place among those that the table was given.
   place: Size,
   first: Text,
   second: Text,
@@ -37,10 +37,24 @@ fn Row.of(place: Size, pair: Pair) -> Row {
 
 // This is outside the view, so that a search is still there after she has followed one of its
 // pairs.
-var query = Query { page_size: 10 }
+var whole_query = first_query
 
-pub view PairTable() {
-  live rows = List.filled_by(desk.pairs.size, place => Row.of(place, desk.pairs[place]))
+pub const first_query = Query { page_size: 10 }
+
+pub view EveryPair() {
+  <section class="pair-table">
+    <h2>"Every pair"</h2>
+    <PairTable
+      pairs={desk.pairs}
+      label="Pairs"
+      query={@whole_query}
+      on.query={@whole_query = value}
+    />
+  </section>
+}
+
+pub view PairTable(pairs: [Pair], label: Str, query: Query, on.query: Query) {
+  live rows = List.filled_by(pairs.size, place => Row.of(place, pairs[place]))
   live outcomes =
     Outcome.all.map(outcome => FilterOption { value: outcome.name, label: outcome.label })
   live columns = [
@@ -55,35 +69,32 @@ pub view PairTable() {
     @rows,
     row => "{row.place}",
     @columns,
-    @query,
+    query,
     default_sort: "-percent",
-    on.query: @query = value,
+    on.query: on.query(value),
   )
 
   // She types titles in the search box, and some browsers check spelling on a server.
-  <section class="pair-table" spellcheck="false">
-    <h2>"Every pair"</h2>
-    <div class="panel">
-      <DataTable table={@table} label="Pairs">
-        view cell(row, field) {
-          match field {
-            "first" => if desk.pairs.get(row.place) is some(pair) {
-              <a class="row-link" href={pair_link(desk.findings, pair)}>{row.first}</a>
-            }
-            "shared" => "{row.shared.with_commas()} of {row.total.with_commas()}"
-            "percent" => "{row.percent}%"
-            "outcome" => <Verdict outcome={row.outcome}/>
-            else => "{@table.cell_text(row, field)}"
+  <div class="panel" spellcheck="false">
+    <DataTable table={@table} label={label}>
+      view cell(row, field) {
+        match field {
+          "first" => if pairs.get(row.place) is some(pair) {
+            <a class="row-link" href={pair_link(desk.findings, pair)}>{row.first}</a>
           }
+          "shared" => "{row.shared.with_commas()} of {row.total.with_commas()}"
+          "percent" => "{row.percent}%"
+          "outcome" => <Verdict outcome={row.outcome}/>
+          else => "{@table.cell_text(row, field)}"
         }
-        view buttons() {
-          <button on.click={download(@table.matching_rows())}>
-            <Icon name={icons.download}/>"Download as CSV"
-          </button>
-        }
-      </DataTable>
-    </div>
-  </section>
+      }
+      view buttons() {
+        <button on.click={download(@table.matching_rows())}>
+          <Icon name={icons.download}/>"Download as CSV"
+        </button>
+      }
+    </DataTable>
+  </div>
 }
 
 fn download(rows: [Row]) {

@@ -3,7 +3,7 @@ import ./board { Board }
 import ./desk
 import ./losses { Losses }
 import ./odds { Odds }
-import ./pair_table { PairTable }
+import ./pair_table { EveryPair }
 import ./report { Outcome }
 
 // `to_passages` leads to the list of passages to ignore.
@@ -30,7 +30,7 @@ pub view Results(to_passages: Href) {
     <div class="two-up beside"><Losses/><Odds/></div>
   }
   <TooShort/>
-  if not desk.pairs.is_empty() { <PairTable/> }
+  if not desk.pairs.is_empty() { <EveryPair/> }
 }
 
 view Ignored(to_passages: Href) {
