@@ -119,22 +119,28 @@ view HeatedText(trace: Trace, side: Side, spot: Spot, on.move: Spot) {
 
   <Sheet side={side} document={@version.entry.document}>
     {@version.entry.document.text[..@version.all_words[0].start]}
-    for index, tile in @tiles key index {
-      if tile.at is some(at) {
-        // The slider does the same for the keyboard, without a tab stop at every word.
-        <span
-          role="presentation"
-          class="word"
-          class.framed={@start is some(start) and start <= at < start + @version.entry.length}
-          style.--heat="{tile.heat}%"
-          on.click={on.move(Spot { side, at })}
-        >
-          {tile.word}
-        </span>
+    // Asking once for each run is much quicker to draw than asking for each word.
+    for index, run in @tiles.chunks_by(tile => tile.at is none) key index {
+      if run[0].at is some(first) {
+        for offset, tile in run key offset {
+          at = first + offset
+
+          // The slider does the same for the keyboard, without a tab stop at every word.
+          <span
+            role="presentation"
+            class="word"
+            class.framed={@start is some(start) and start <= at < start + @version.entry.length}
+            style.--heat="{tile.heat}%"
+            on.click={on.move(Spot { side, at })}
+          >
+            {tile.word}
+          </span>
+          {tile.after}
+        }
       } else {
-        <s>{tile.word}</s>
+        <s>{run[0].word}</s>
+        {run[0].after}
       }
-      {tile.after}
     }
   </Sheet>
 }

@@ -1,4 +1,5 @@
 import test_tabs { BrowserTab, css, open_tab }
+import ./helpers { ignore, open_pile }
 
 with test_tabs
 
@@ -57,4 +58,17 @@ test "a word is as yellow as the share of its phrases that the other document la
   ] {
     expect tab.attribute(css("[data-side=a] .word", text: word), "style") == "--heat: {heat}%;"
   }
+}
+
+test "a phrase is framed across an ignored footer, and a word after it picks its own phrase" {
+  tab = open_pile([
+    "Page 1 of 2. One two, page 1 of 2, three four five.",
+    "One two three four five",
+  ])
+  ignore(tab, "page 1 of 2")
+  tab.click("Follow a pair")
+  expect tab.texts(css(".sheet s")) == ["Page 1 of 2", "page 1 of 2"]
+  expect (framed(tab, "a"), framed(tab, "b")) == ("One two three", "One two three")
+  tab.click(css("[data-side=a] .word", text: "three"))
+  expect current(tab, ".phrase") == "three four five"
 }
