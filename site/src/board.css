@@ -35,6 +35,7 @@
 
 .large-cluster { display: grid; grid-template-columns: minmax(0, 1fr); gap: 0.5rem; padding: 0.8rem 1rem; column-span: all; }
 .large-cluster h3 { margin: 0; font-size: 1.15rem; }
+.large-cluster header button { background: var(--sheet); }
 .large-cluster > p { margin: 0; overflow-wrap: anywhere; }
 .large-cluster > .legend li { color: var(--tone); font-size: 1rem; }
 

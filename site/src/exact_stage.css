@@ -8,7 +8,7 @@ mark { padding: 0.1em 0; background: var(--marker); color: inherit; }
 mark.current { outline: 2px solid var(--ink); }
 
 /* This is a caret, where the other document's words would be. It takes up no room. */
-.gap.current { margin: 0 -1px; border-left: 2px solid var(--ink); outline: 3px solid var(--marker); }
+.gap.current { margin: 0 -1px; border-left: 2px solid var(--ink); box-shadow: 0 0 0 4px var(--marker); }
 
 .side-by-side { display: grid; gap: 0.7rem; container-type: inline-size; scroll-margin-top: 0.5rem; }
 .stepper b { min-width: 9.5em; }

@@ -1,6 +1,7 @@
 .ignore-list { outline: none; scroll-margin: 1rem; }
 form { display: flex; flex-wrap: wrap; align-items: end; gap: 0.8rem; max-width: none; }
 form label { flex: 1 1 20rem; min-width: 0; }
+form button { align-self: end; }
 form .alert { flex-basis: 100%; }
 .alert { margin: 0; }
 textarea { min-height: 2.4rem; max-height: 12rem; background: var(--sheet); font-family: var(--font-typed); }
@@ -12,7 +13,7 @@ li small { margin-right: auto; color: var(--muted-foreground); }
 
 li p {
   flex: 1 1 20rem;
-  max-height: 7.5em;
+  max-height: 8.3em;
   overflow-y: auto;
   font: 0.82rem/1.5 var(--font-typed);
   overflow-wrap: anywhere;
