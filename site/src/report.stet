@@ -158,3 +158,20 @@ pub proof fn identical_wording_is_paired(report: Report, first: Size, second: Si
 
   prove report.signatures[first] == report.signatures[second]
 }
+
+// Two piles with the same remaining words have the same phrases, signatures and outcomes, whatever
+// was ignored in each to leave them.
+pub proof fn only_remaining_words_count(ours: Report, theirs: Report, first: Size, second: Size) {
+  require first < ours.size() and second < ours.size() and ours.size() == theirs.size()
+  require ours.corpus.length == theirs.corpus.length and ours.banding == theirs.banding
+  require ours.draw == theirs.draw and ours.threshold == theirs.threshold
+  require every at in 0..ours.size() {
+    remaining_words(ours.document(at), ours.corpus.passages)
+      == remaining_words(theirs.document(at), theirs.corpus.passages)
+  }
+
+  claim identical(ours.corpus.entries[first].phrases, theirs.corpus.entries[first].phrases)
+  claim ours.signatures[first] == theirs.signatures[first]
+  claim ours.are_alike(first, second) == theirs.are_alike(first, second)
+  claim ours.share_a_bucket(first, second) == theirs.share_a_bucket(first, second)
+}
