@@ -21,7 +21,11 @@ table Screen | label: Str {
 // These are only in memory. They outlast a move to another screen, so only a reload or closing the
 // tab asks, which `router.ask_before_leaving` can't be limited to.
 task guard_unsaved_work {
-  run while intake.has_paste or desk.is_pile_unsaved or shelf.is_undo_waiting or ignore_list.has_draft or desk.is_list_unsaved
+  run while intake.has_paste
+    or desk.is_pile_unsaved
+    or shelf.is_undo_waiting
+    or ignore_list.has_draft
+    or desk.is_list_unsaved
 
   window.on_beforeunload(event => event.prevent_default())
 }

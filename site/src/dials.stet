@@ -25,7 +25,12 @@ pub view Dials() {
     <div class="knobs">
       if not desk.passages.is_empty() {
         <label class="ignoring">
-          <input type="checkbox" role="switch" checked={desk.is_ignoring} on.change={desk.switch_ignoring(checked)}/>
+          <input
+            type="checkbox"
+            role="switch"
+            checked={desk.is_ignoring}
+            on.change={desk.switch_ignoring(checked)}
+          />
           "Ignore passages"
         </label>
       }

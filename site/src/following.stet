@@ -32,7 +32,9 @@ pub view Following(edit a: Int, edit b: Int, edit stage: Stage) {
         <p class="alert warning">
           "“{short.document.title}” is too short to compare, since a phrase takes "
           "{@corpus.length.with_noun("word", "words")}."
-          if short.ignored > 0 { " It has {short.ignored.with_noun("word", "words")} ignored." }
+          if short.ignored > 0 {
+            " It has {short.ignored.with_noun("word", "words")} ignored."
+          }
         </p>
       }
     }

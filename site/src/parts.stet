@@ -52,6 +52,8 @@ pub view Sheet(side: Side, document: Document, children: view()) {
 
 pub view IgnoredKey(trace: Trace) {
   if trace.has_ignored_words() {
-    <p class="ignored-key"><s>"Struck through"</s> " means ignored, as part of a passage on your list."</p>
+    <p class="ignored-key">
+      <s>"Struck through"</s> " means ignored, as part of a passage on your list."
+    </p>
   }
 }

@@ -5,7 +5,7 @@ import ./samples { looks_blank }
 import ./words { Spelling }
 
 pub type Reading {
-  pub readonly document: Document, 
+  pub readonly document: Document,
   pub readonly wording: List<Spelling>,
 
   // The byte at which each word starts.
@@ -17,7 +17,11 @@ pub fn Reading.new(document: Document) -> Reading {
   claim result.document == document
 
   found = words.find_words(document.text)
-  Reading { document, wording: found.map(word => word.spelling), starts: found.map(word => word.start) }
+  Reading {
+    document,
+    wording: found.map(word => word.spelling),
+    starts: found.map(word => word.start),
+  }
 }
 
 pub data Paragraph { text: Str, wording: [Spelling] }

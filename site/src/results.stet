@@ -14,7 +14,9 @@ pub view Results(to_passages: Href) {
       if not desk.suggested.is_empty() {
         <p class="suggesting">
           "Several documents have the same paragraph, which can make them look alike. "
-          <a href={to_passages}>"See {desk.suggested.size.with_noun("suggested passage", "suggested passages")} to ignore"</a>
+          <a href={to_passages}>
+            "See {desk.suggested.size.with_noun("suggested passage", "suggested passages")} to ignore"
+          </a>
         </p>
       }
     </div>
@@ -38,9 +40,9 @@ view Ignored(to_passages: Href) {
   live words = @counts.sum(count => Int(count))
 
   <p class="ignored">
-      "{@words.with_noun("word is", "words are")} ignored in "
-      "{@counts.count(count => count > 0).with_noun("document", "documents")}. "
-      <a href={to_passages}>"See the list"</a>
+    "{@words.with_noun("word is", "words are")} ignored in "
+    "{@counts.count(count => count > 0).with_noun("document", "documents")}. "
+    <a href={to_passages}>"See the list"</a>
   </p>
 }
 
