@@ -2,6 +2,7 @@
 import json
 import test_tabs { BrowserTab, css, open_blank_tab, open_tab, role, wait }
 import unicode
+import ./helpers { ignore, open_pile }
 import ./settings { Settings }
 
 with test_tabs
@@ -111,6 +112,14 @@ test "no screen is wider than a phone" {
 test "nothing that's clicked or typed at random breaks the page" {
   set_time_limit(120s)
   tab = open_tab("/")
+  tab.click(each("Results", "Follow a pair", "Documents"))
+  tab.run_random_steps(40)
+}
+
+test "nothing that's clicked or typed at random breaks the page while a passage is ignored" {
+  set_time_limit(120s)
+  tab = open_tab("/?show=documents&a=11&b=12")
+  tab.click("Ignore suggestion 1")
   tab.click(each("Results", "Follow a pair", "Documents"))
   tab.run_random_steps(40)
 }
@@ -247,6 +256,20 @@ test "every count of 1,000 or more has its comma, on every screen" {
   }
 
   expect found == [] and tab.is_visible("1,098 in both")
+}
+
+test "the counts of ignored words and of differences have their commas too" {
+  set_time_limit(120s)
+  footer = lettered(5000, 1100)
+  body = lettered(0, 1100)
+  tab = open_pile(["{body} {footer}", "{body.replace(" ", " x ")} {footer}", footer])
+  ignore(tab, footer)
+  tab.click("Results")
+  expect numbers_without_commas(tab) == [] and tab.is_visible("1,100 words ignored")
+  tab.visit("/?show=pair&a=1&b=2&stage=exact")
+  expect numbers_without_commas(tab) == [] and tab.is_visible("1,099 differences")
+  tab.click("Previous")
+  expect tab.is_visible("Difference 1,099 of 1,099")
 }
 
 // Some browsers send what's typed to a server to check it.

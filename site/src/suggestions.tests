@@ -62,3 +62,14 @@ test "suggestions match a plain model" (seed: u32) {
   expect offered(piles.map(paragraphs => paragraphs.join("\n\n")), listed)
     == expected.first_items(5)
 }
+
+// Searching the whole list for each paragraph would take hundreds of millions of steps.
+test "a full list that contains thousands of repeated paragraphs still leaves the last one" {
+  set_time_limit(120s)
+  listed = List.filled_by(20, passage => {
+    List.filled_by(300, n => "a a a a a a a a p{passage} n{n}").join("\n\n")
+  })
+
+  texts = (listed + [eight]).flat_map(text => List.filled(3, text))
+  expect offered(texts, listed) == [(eight, 3)]
+}
