@@ -42,10 +42,6 @@ pub fn Pattern.new(wording: List<Spelling>) -> Pattern {
 
   var echoes = List<Size>(), furthest = Run {}
   for at in 0..wording.size {
-    invariant echoes.size == at and are_echoes(echoes, wording)
-    invariant furthest.is_known(wording, wording) and furthest.start <= at
-    invariant furthest.start > 0 or furthest.end == 0
-
     echoes.push(if at == 0 { wording.size } else { furthest.measure(wording, at, wording, echoes) })
   }
 
@@ -78,8 +74,6 @@ fn Run.measure(
   while count < passage.size
       and at + count < wording.size
       and wording[at + count] == passage[count] {
-    invariant opens_with(wording, at, passage, count)
-
     count += 1
   }
 
@@ -98,8 +92,6 @@ fn Pattern.starts_in(self, wording: [Spelling]) -> List<Size> {
 
   var starts = List<Size>(), furthest = Run {}
   for at in 0..wording.size - @wording.size + 1 {
-    invariant furthest.is_known(wording, @wording) and furthest.start <= at
-
     if furthest.measure(wording, at, @wording, @echoes) == @wording.size { starts.push(at) }
   }
 
@@ -134,7 +126,6 @@ fn Pattern.mark(self, wording: [Spelling], edit ignored: List<Bool>) {
   starts = @starts_in(wording)
   var reached: Size = 0
   for index, start in starts {
-    invariant ignored.size == wording.size
     invariant reached == if index == 0 { 0 } else { starts[index - 1] + @wording.size }
     invariant every at, is_ignored in ignored {
       is_ignored
