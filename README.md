@@ -48,7 +48,7 @@ A disclaimer or a footer can make different documents look alike, so she can lis
 - **A difference** is a place where one document has words that the other lacks or replaces, with no word in common between them. Ignored words in the middle don't make it two.
 - A document is **too short** if it has fewer remaining words than one phrase. It has no signature, so it's never paired, even with a copy of itself.
 
-A pile holds up to 100 documents of 40 KB each. With both limits reached, cutting it into phrases holds up the page for two or three seconds. The pile and the settings are kept in the tab's session storage, so they outlast a reload, and a browser that restores a closed tab may restore them too. "Remove all" erases the documents, but not a passage that was listed from one.
+A pile holds up to 100 documents of 40 KB each. With both limits reached, cutting it into phrases holds up the page for two or three seconds, even with a full list of passages. The pile, the list and the settings are kept in the tab's session storage, so they outlast a reload, and a browser that restores a closed tab may restore them too. "Remove all" erases the documents, but not a passage that was listed from one.
 
 Work that isn't saved isn't dropped without a question. Escape, Back and a reload ask while the editor has changes. A reload also asks while there's a paste or a passage in its box, a pile or a list that the browser had no room for, or an Undo that's waiting. An Undo that would overfill the pile waits until she makes room and tries again, or dismisses it. A phone may not ask at a reload.
 
@@ -73,31 +73,35 @@ These are proved, for any documents and settings, of every call that returns.
 | Every letter and digit of a text is in a word. Words come in order, never take in a space or a symbol unless they're a sign by itself, and don't part between two letters or digits, except at a character that's a word by itself. Finding them can't panic. | words.stet | Beyond ASCII, which characters are letters or words by themselves, and how a word is spelled, are only tested. So is which apostrophes, periods and commas stay in a word. |
 | Each currency sign, % and minus is a word by itself, and a period that begins a figure is never left out. | words.stet | Which dashes are minuses, which periods begin a figure, and which characters beyond ASCII are signs, are only tested. So is that different amounts never have identical wording, and are highlighted. |
 | No word's spelling has a space in it, and two phrases match exactly when they match word for word. | words.stet, phrases.stet | |
-| Documents with identical wording get identical signatures, share a bucket in every band, and are called near duplicates, unless they're too short. | report.stet | That a retyped copy has identical wording is only tested. |
+| Given some passages, a word is ignored exactly when it's inside a whole occurrence of one of them in the document's full wording. Their order makes no difference, and with none, every word remains. | matching.stet | That the page gives the listed passages while the switch is on, and none while it's off, is only tested. So are the counts of ignored words and of documents that it shows. |
+| A document's phrases are cut from just its remaining words, and its text is left as it was. Two piles with the same remaining words have the same phrases, signatures and outcomes. | corpus.stet, report.stet | That they're also thinned alike follows from thinning's rule below, but is only tested as a whole. |
+| A passage is refused exactly when it breaks a limit or has a listed one's wording, and then nothing changes. Otherwise it joins the list and the switch goes on. Removing one leaves the others, and the switch leaves the list. | boilerplate.stet | Which reason is given is only tested. |
+| Documents with identical wording, or identical remaining words, get identical signatures, share a bucket in every band, and are called near duplicates, unless they're too short. | report.stet | That a retyped copy has identical wording is only tested. |
 | A pair is called a near duplicate or a missed pair exactly when its true count of shared phrases meets the threshold. The hashes have no part in that count. | report.stet, phrases.stet | |
-| Every document is either compared or listed as too short, and only its number of words decides which. Every pair of the compared ones is judged once. | corpus.stet, report.stet | |
+| Every document is either compared or listed as too short, and only its number of remaining words decides which. Every pair of the compared ones is judged once. | corpus.stet, report.stet | |
 | A signature has the smallest phrase number under each scrambling, and two documents share a bucket exactly when a whole band agrees. | signatures.stet, buckets.stet | The hashes themselves, and that they're fair enough for the odds to be right, are only tested. |
 | A pair's percentage is rounded down, and is never on the wrong side of the threshold. | phrases.stet | |
-| Thinning sets a document aside exactly when it's a near duplicate of an earlier one that's kept, and names the first of those. A missed pair sets nothing aside, and no two compared documents that are kept have identical wording. | thinning.stet | |
+| Thinning sets a document aside exactly when it's a near duplicate of an earlier one that's kept, and names the first of those. A missed pair sets nothing aside, and no two compared documents that are kept have identical wording or identical remaining words. | thinning.stet | |
 | Adding, editing, removing and undoing leave every other document as it was, with its number. The pile refuses a change only for lack of room or a text that's too long, and then nothing changes. If there's room, Undo brings back every removed title and text, with their numbers if all of those are still free. | documents.stet | That each button asks for the right change, and that a refused Undo stays on offer, are only tested. |
-| A followed pair has the same counts, outcome, phrases and signatures as it has in the results. Its highlighted and plain passages make up each document's whole text. | trace.stet | Which words are highlighted is only tested. |
+| A followed pair has the same counts, outcome, phrases and signatures as it has in the results. In the exact check, its highlighted, struck and plain passages make up each document's whole text. | trace.stet | Which words are highlighted or struck through, the differences and the count with nothing ignored are only tested. |
 | Bands that are suggested would reverse whether the pair shares a bucket. | buckets.stet | That some are found, and are the closest, is only tested. |
 
 The compiler also checks that the page's code can't use Http or load from an address, and that only desk.stet can save (package.stet). That doesn't cover links or style sheets. That it saves for the tab alone, and that "Remove all" erases, are tested.
 
-A saved pile and saved settings are checked as they're read: at most 100 documents, numbered in order, and each setting within its slider's range.
+What's saved is checked as it's read: at most 100 documents, numbered in order, at most 20 passages, and each setting within its slider's range.
 
-No proof covers what the page draws, the clusters, reading a paste, a file or an email, or asking before work is lost. The tests that go beyond fixed examples are these:
+No proof covers what the page draws, the clusters, which paragraphs are suggested, reading a paste, a file or an email, or asking before work is lost. The tests that go beyond fixed examples are these:
 
 - **Words** are compared with a plain model, on drawn text and on every short run of each kind of character. Every character up to U+1FFFF is also tried alone, apart from the invisible ones and two voicing marks.
 - **Amounts** are tried in every pair of 48, with and without each sign and decimal point. Two have identical wording only if they're the same, and just the parts that differ are highlighted. Each full-width form and apostrophe is compared with its plain one, in 99 settings.
 - **An email** gives exactly its author's text, in 280 mixes of headers, encodings, attachments and line endings, and drawn texts keep their wording.
 - **Highlights** mark as few words as possible, on drawn pairs. Past 500 changed words the diff library may mark more than it needs to, and just one such pair is tested.
+- **Suggestions** are compared with a plain model, on drawn piles and lists with many ties.
 - **A paste** is read as it looks, on drawn pastes with spaces and invisible characters around the dashes. **A file** is tried in nine formats.
-- **model.tests** is a plain version of the whole method, which shares no logic with the page. Signatures, outcomes, thinning and clusters are compared with it on drawn piles and settings.
-- **The page** is compared with that model on 16 drawn piles of up to 8 documents: the results and their download, the four stages of a pair, and removing, editing and undoing. Raise `page_seeds` for a longer search.
+- **model.tests** is a plain version of the whole method, which shares no logic with the page. Signatures, outcomes, thinning and clusters are compared with it on drawn piles and settings, and all but clusters with drawn passages too.
+- **The page** is compared with that model on 16 drawn piles of up to 8 documents: the results and their download, the four stages of a pair, and removing, editing and undoing. The results and the stages are also compared with passages ignored, and the results again with the switch off. Raise `page_seeds` for a longer search.
 
-The odds curve, the words' shading and the ticks of a scrambling have fixed examples only. The expected figures for the made-up memos came from a separate Python version of the method, which isn't in the project, apart from the shading around `$`, which was worked out by hand.
+The odds curve, the words' shading, the ticks of a scrambling, large clusters and scrolling to a difference have fixed examples only. The expected figures for the made-up memos came from a separate Python version of the method, which isn't in the project, apart from the shading around `$`, which was worked out by hand, and those with passages ignored, which came from the owner's cases or were worked out by hand.
 
 ## Stet's parts
 
