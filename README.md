@@ -45,7 +45,7 @@ A disclaimer or a footer can make different documents look alike, so she can lis
   - It's also refused if the body can't be decoded without guessing: its encoding is damaged or unknown, its bytes don't fit its character set (UTF-8, if it names none), or its headers don't end at a blank line.
 - **The threshold** is a percentage: the phrases that both documents have, out of those that either has. A repeated phrase counts once, and a tie meets the threshold. The exact check shows how many shared phrases that takes.
 - A pair that meets the threshold is a **near duplicate** if it shared a bucket, and a **missed pair** if it didn't. One that shared a bucket and falls short is a **false lead**.
-- **A difference** is a place where one document has words that the other lacks or replaces, with no word in common between them. Ignored words in the middle don't make it two.
+- **A difference** is an unbroken run of words that were added, dropped or replaced. Ignored words in the middle don't make it two.
 - A document is **too short** if it has fewer remaining words than one phrase. It has no signature, so it's never paired, even with a copy of itself.
 
 A pile holds up to 100 documents of 40 KB each. With both limits reached, cutting it into phrases holds up the page for two or three seconds, even with a full list of passages. The pile, the list and the settings are kept in the tab's session storage, so they outlast a reload, and a browser that restores a closed tab may restore them too. "Remove all" erases the documents, but not a passage that was listed from one.
