@@ -31,6 +31,18 @@ A disclaimer or a footer can make different documents look alike, so she can lis
 - **A followed pair** shows its whole texts, with ignored words struck through and never highlighted. If either has any, the exact check also gives the count with nothing ignored. "Compare every character" compares everything.
 - **Suggestions** are paragraphs of 8 words or more whose wording is a whole paragraph in at least 3 documents, apart from any that's contained in a listed passage. Lines that look blank divide paragraphs. Five at most are shown: most documents first, then most words, then first in the pile. None is ever applied by itself, since a form letter can be the story.
 
+## Choosing which version stays
+
+**A question for the owner.** The ticket says that a chosen document takes over all the copies of the one that was kept in its place. But two copies of one document needn't be near duplicates of each other, and thinning must never set a document aside unless a near duplicate of it stays. That rule was kept. Say 2 and 3 are set aside for 1, and she keeps 2 instead. If 3 falls short of the threshold with 2, or they're a missed pair, then 3 isn't set aside for 2, and stays unless it's a near duplicate of another that's kept. Should it go anyway? She could then lose text that's in nothing she keeps.
+
+- **"Keep this one instead"**, on each row of the thinning list, makes that document her newest choice. It stays, and all its near duplicates are set aside for it, even ones that are added later.
+- **Thinning** goes through her choices, newest first, and then the other documents in the pile's order. Each one stays unless it's a near duplicate of one that has stayed, and its row names the first of those. So with no choices, the earliest version stays.
+- **The rows** are in the pile's order. One that names a chosen document says "(your choice)", and "What's different" shows the kept document as A.
+- **A choice lasts** through a reload, an edit, and any change to the settings or the passages. One that a newer choice overrules, or whose document is too short, waits and counts again when it can.
+- **Removing a document** drops its choice, as does replacing the made-up memos. Undo doesn't bring the choice back, and a new document that takes the number isn't chosen.
+- **"Forget my choices"** drops them all, with no Undo. It's in the thinning section while she has any, even if nothing is set aside. As before, that section needs two documents that are long enough to compare.
+- **A choice changes only thinning**, and no document, count or outcome.
+
 ## What its words mean
 
 - **Wording** is a document's words in order. Capitals, spacing, punctuation and symbols aren't part of it, except in amounts. A fraction, a raised digit or another such numeral, as with ½, ² and ①, is a word by itself. An apostrophe inside a word does count, whether it's typed as ', ’, ‘ or ʼ, and so does a period or comma between two of the digits 0 to 9. Full-width digits, periods and signs are the plain ones, but the full-width comma is punctuation. Invisible characters, such as soft hyphens, don't count. In Chinese, Japanese, Thai, Lao, Khmer and Burmese, each character is a word. So is a radical, which a PDF may give in place of a Chinese character, and it matches that character if Unicode pairs the two.
@@ -48,9 +60,9 @@ A disclaimer or a footer can make different documents look alike, so she can lis
 - **A difference** is an unbroken run of words that were added, dropped or replaced. Ignored words in the middle don't make it two.
 - A document is **too short** if it has fewer remaining words than one phrase. It has no signature, so it's never paired, even with a copy of itself.
 
-A pile holds up to 100 documents of 40 KB each. With both limits reached, cutting it into phrases holds up the page for two or three seconds, even with a full list of passages. The pile, the list and the settings are kept in the tab's session storage, so they outlast a reload, and a browser that restores a closed tab may restore them too. "Remove all" erases the documents, but not a passage that was listed from one.
+A pile holds up to 100 documents of 40 KB each. With both limits reached, cutting it into phrases holds up the page for two or three seconds, even with a full list of passages. The pile with her choices, the list and the settings are kept in the tab's session storage, so they outlast a reload, and a browser that restores a closed tab may restore them too. "Remove all" erases the documents, but not a passage that was listed from one.
 
-Work that isn't saved isn't dropped without a question. Escape, Back and a reload ask while the editor has changes. A reload also asks while there's a paste or a passage in its box, a pile or a list that the browser had no room for, or an Undo that's waiting. An Undo that would overfill the pile waits until she makes room and tries again, or dismisses it. A phone may not ask at a reload.
+Work that isn't saved isn't dropped without a question. Escape, Back and a reload ask while the editor has changes. A reload also asks while there's a paste or a passage in its box, a pile, a choice or a list that the browser had no room for, or an Undo that's waiting. An Undo that would overfill the pile waits until she makes room and tries again, or dismisses it. A phone may not ask at a reload.
 
 ## Limits
 
