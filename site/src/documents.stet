@@ -27,11 +27,21 @@ pub fn Refusal.explain(self) -> Text {
   }
 }
 
-pub type Pile { pub readonly documents: List<Document> = [] } where documents.size <= max_documents
+// `choices` has the numbers of the documents that she chose to keep, newest first. They're saved
+// with the documents, since a number means nothing in another pile.
+pub type Pile { pub readonly documents: List<Document> = [], pub readonly choices: List<Int> = [] }
+  where documents.size <= max_documents
   // No two documents have the same number.
   claim every later in 0..@documents.size {
     every earlier in 0..later { @documents[earlier].id < @documents[later].id }
   }
+  // A choice never outlasts its document, so it can't pass to a new one that takes the number.
+  // allow(slow-guard): each choice is looked for among at most 100 documents.
+  claim every id in @choices { has_number(@documents, id) }
+
+fn has_number(documents: [Document], id: Int) -> Bool {
+  documents.any(document => document.id == id)
+}
 
 pub Pile is Json
 
@@ -64,6 +74,7 @@ pub fn Pile.add(edit self, samples: [Sample]) {
   claim succeeds == can_take((old @documents).size, samples)
   claim if fails { identical(self, old self) }
   claim if succeeds { is_extended(old @documents, samples, @documents) }
+  claim @choices == old @choices
 
   @check_room(samples.size)
   for sample in samples { check_size(sample) }
@@ -76,6 +87,9 @@ pub fn Pile.replace(edit self, unwanted: [Document], samples: [Sample]) {
   claim succeeds == can_take(staying.size, samples)
   claim if fails { identical(self, old self) }
   claim if succeeds { is_extended(staying, samples, @documents) }
+  claim if succeeds {
+    @choices == (old @choices).filter(id => has_number(staying, id))
+  }
 
   var changed = copy self
   changed.remove(unwanted)
@@ -86,6 +100,7 @@ pub fn Pile.replace(edit self, unwanted: [Document], samples: [Sample]) {
 pub fn Pile.revise(edit self, id: Int, sample: Sample) {
   claim succeeds == (sample.text.size <= max_document_bytes)
   claim if fails { identical(self, old self) }
+  claim @choices == old @choices
 
   // That document keeps its number and its place, and no other one changes.
   claim @documents.size == (old @documents).size
@@ -104,14 +119,37 @@ pub fn Pile.revise(edit self, id: Int, sample: Sample) {
 
 pub fn Pile.remove(edit self, unwanted: [Document]) {
   claim @documents == (old @documents).filter(document => not unwanted.has(document))
+  claim @choices == (old @choices).filter(id => has_number(@documents, id))
 
   @documents.retain(document => not unwanted.has(document))
+  @choices.retain(id => has_number(@documents, id))
+}
+
+// Makes a document her newest choice, if it's in the pile.
+pub fn Pile.choose(edit self, id: Int) {
+  claim @documents == old @documents
+  claim if has_number(@documents, id) {
+    @choices == [id] + (old @choices).filter(other => other != id)
+  } else {
+    @choices == old @choices
+  }
+
+  if not has_number(@documents, id) { return }
+  @choices.retain(other => other != id)
+  @choices.insert(0, id)
+}
+
+pub fn Pile.forget_choices(edit self) {
+  claim @choices.is_empty() and @documents == old @documents
+
+  @choices.clear()
 }
 
 // Undoes a removal. A document whose number has been taken since then gets a new one.
 pub fn Pile.put_back(edit self, removed: [Document]) {
   claim succeeds == ((old @documents).size + removed.size <= max_documents)
   claim if fails { identical(self, old self) }
+  claim @choices == old @choices
 
   // The documents that are there stay as they were, and the pile gains just the removed ones.
   claim every document in old @documents { @documents.has(document) }

@@ -1,3 +1,5 @@
+import json
+
 fn sample(text: Str) -> Sample { Sample { title: text, text } }
 
 fn pile_of(texts: [Text]) -> Pile {
@@ -63,4 +65,40 @@ test "the documents that are being replaced make room for the new ones" {
   expect pile.documents.size == 100
   pile.replace(first, [sample("b")])
   expect (names(pile).first(), names(pile).last()) == ("2. a", "101. b")
+}
+
+test "choices come newest first, once each, and outlast an edit and an addition" {
+  var pile = pile_of(["a", "b", "c"])
+  for id in [2, 3, 1, 3, 4] { pile.choose(id) }
+  pile.revise(3, sample("changed"))
+  pile.add([sample("d")])
+  expect pile.choices == [3, 1, 2]
+
+  pile.forget_choices()
+  expect pile.choices == [] and names(pile) == ["1. a", "2. b", "3. changed", "4. d"]
+}
+
+test "a removed document's choice comes back neither with it nor with its number" {
+  var pile = pile_of(["a", "b", "c"])
+  for id in [1, 3, 2] { pile.choose(id) }
+  last = [copy pile.documents[2]]
+  if each(false, true) {
+    pile.remove(last)
+    pile.put_back(last)
+  } else {
+    pile.replace(last, [sample("c")])
+  }
+
+  expect pile.choices == [2, 1] and names(pile) == ["1. a", "2. b", "3. c"]
+}
+
+test "a pile that was saved before there were choices opens with none" {
+  saved = `{"documents":[{"id":1,"title":"a","text":"a"}]}`
+  expect json.try_decode<Pile>(saved) == pile_of(["a"])
+}
+
+test "a saved choice has to be of a saved document" {
+  documents = `"documents":[{"id":1,"title":"a","text":"a"}]`
+  expect json.try_decode<Pile>("\{{documents},\"choices\":[1]}")?.choices == [1]
+  expect json.try_decode<Pile>("\{{documents},\"choices\":[2]}") is none
 }
