@@ -4,7 +4,7 @@ import ./parts { pair_link }
 import ./thinning
 
 pub view Losses() {
-  live stand_ins = thinning.stand_ins(desk.findings)
+  live stand_ins = thinning.stand_ins(desk.findings, desk.pile.choices)
   live count = @stand_ins.count(stand_in => stand_in is not none)
 
   <section class="losses">

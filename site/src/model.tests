@@ -10,8 +10,9 @@ pub data Memo { id: Int, words: List<Text>, text: Text }
 
 pub fn Memo.name(self) -> Text { "{@id}. Memo {@id}" }
 
-// `passages` are the ones to ignore, each as a list of its words.
-pub data Case { memos: List<Memo>, settings: Settings, passages: List<List<Text>> = [] }
+// `passages` are the ones to ignore, each as a list of its words. `clicks` has the numbers of the
+// memos that she chose to keep, in the order that she chose them.
+pub data Case { memos: List<Memo>, settings: Settings, passages: List<List<Text>> = [], clicks: List<Int> = [] }
 
 // A page takes a second or two to try, so its tests use only the first few piles. Raise this for a
 // longer search.
@@ -67,6 +68,12 @@ pub fn ignoring_case(seed: Int) -> Case {
   }
 
   drawn
+}
+
+// The same pile, after a few choices. Some are made twice, and some are of memos that are too short.
+pub fn Case.with_choices(self, seed: Int) -> Case {
+  var rng = random.stream(seed, 3)
+  Case { ..self, clicks: List.filled_by(rng.between(1, 5), _ => @memos[rng.below(@memos.size)].id) }
 }
 
 pub fn Case.passage_texts(self) -> List<Text> { @passages.map(passage => passage.join(" ")) }
@@ -253,11 +260,13 @@ pub fn Case.chance(self, shared: Int, total: Int) -> Text {
   }
 }
 
-// The pairs in which `a` stays and `b` goes. Each memo that stays takes away all of its copies.
+// The pairs in which `a` stays and `b` goes. Each memo that stays takes away all of its copies,
+// and the next to stay is her last choice among those that are left, or else the earliest.
 pub fn Case.thinned(self) -> List<Judged> {
   var left = @compared(), losses = List<Judged>()
   while not left.is_empty() {
-    kept = left.remove(0)
+    wanted = @clicks.last_where(id => left.any(memo => memo.id == id))
+    kept = left.remove(left.find_where(memo => wanted == memo.id) else 0)
     copies = left.map(memo => @judge(kept, memo)).filter(it => it.verdict == "Near duplicate")
     left.retain(memo => not copies.any(it => it.b == memo))
     losses.append(copies)

@@ -77,6 +77,6 @@ test "the results are those of documents that hold only their remaining words, i
   for passages in [drawn.passage_texts(), drawn.passage_texts().reversed()] {
     report = report_of(drawn.memos.map(memo => copy memo.text), drawn.settings, ignoring: passages)
     expect report.signatures == cut_down.signatures and report.pairs() == cut_down.pairs()
-    expect thinning.stand_ins(report) == thinning.stand_ins(cut_down)
+    expect thinning.stand_ins(report, []) == thinning.stand_ins(cut_down, [])
   }
 }

@@ -1,29 +1,78 @@
 // What software would do with the pairs that it found: keep one document, and set its copies aside.
 import ./report { Report, identical_wording_is_paired }
 
-// For each document in turn, the earlier one that's kept in its place, or none if it's kept itself.
-pub fn stand_ins(report: Report) -> List<Size?> {
+// For each document in turn, the one that's kept in its place, or none if it's kept itself.
+// `choices` has the numbers of the documents that she chose to keep, newest first.
+pub fn stand_ins(report: Report, choices: [Int]) -> List<Size?> {
   claim result.size == report.size()
 
-  // Nothing is set aside unless a document that meets the threshold with it is kept. Being like one
-  // that was itself set aside isn't enough, or a chain of small edits could lose any text at all.
+  // Nothing is set aside unless a document that meets the threshold with it is kept, whatever she
+  // chose. Being like one that was itself set aside isn't enough, or a chain of small edits could
+  // lose any text at all.
   claim every at, stand_in in result {
     if stand_in is some(kept) {
-      kept < at and result[kept] is none and report.are_alike(kept, at)
+      kept < result.size and result[kept] is none and were_found(report, kept, at)
     }
   }
 
-  // Each document goes exactly when it's found to be like one that's kept.
-  claim every at, stand_in in result { is_first_found(report, at, result[..at], stand_in) }
+  // A document only gives way to one that comes before it.
+  claim every at, stand_in in result {
+    if stand_in is some(kept) { comes_before(report, choices, kept, at) }
+  }
 
-  var chosen = List<Size?>()
-  for at in 0..report.size() { chosen.push(stand_in_for(report, at, chosen)) }
-  chosen
+  // Each near duplicate of a kept document goes, for that one or for one that comes before it.
+  claim every kept, stand_in in result {
+    every at in 0..result.size {
+      if stand_in is none and at != kept and were_found(report, kept, at) {
+        result[at] is some(named) and not comes_before(report, choices, kept, named)
+      }
+    }
+  }
+
+  // The document that she chose last is never set aside.
+  claim if choices.first() is some(id) and report.corpus.position(id) is some(at) {
+    result[at] is none
+  }
+
+  // With no choices, each document goes exactly when it's found to be like an earlier one that's
+  // kept.
+  claim if choices.is_empty() {
+    every at, stand_in in result { is_first_found(report, at, result[..at], stand_in) }
+  }
+
+  var kept_for: List<Size?> = List.filled(report.size(), none)
+  var staying = List<Size>()
+  for at in turns(report, choices) {
+    kept_for[at] = staying.first_where(kept => is_found(report, kept, at))
+    if kept_for[at] is none { staying.push(at) }
+  }
+
+  kept_for
+}
+
+// Whether the results call two documents near duplicates, whichever is given first. Software never
+// sees a missed pair, so they have to share a bucket.
+pub spec fn were_found(report: Report, one: Size, other: Size) -> Bool {
+  require one < report.size() and other < report.size()
+
+  (first, second) = (min(one, other), max(one, other))
+  report.are_alike(first, second) and report.share_a_bucket(first, second)
+}
+
+// Her choices come first, from the newest to the oldest, and then the rest in the pile's order.
+pub spec fn comes_before(report: Report, choices: [Int], one: Size, other: Size) -> Bool {
+  require one < report.size() and other < report.size()
+
+  match (choices.find(report.document(one).id), choices.find(report.document(other).id)) {
+    (some(ours), some(theirs)) if ours != theirs => ours < theirs
+    (some(_), none) => true
+    (none, some(_)) => false
+    else => one < other
+  }
 }
 
 // Whether `stand_in` is the first kept document that is found to be like the one at `at`, or is
-// none if there's no such document. Software never sees a missed pair, so they have to share a
-// bucket.
+// none if there's no such document.
 pub spec fn is_first_found(report: Report, at: Size, earlier: [Size?], stand_in: Size?) -> Bool {
   require earlier.size == at < report.size()
 
@@ -40,24 +89,27 @@ pub spec fn is_first_found(report: Report, at: Size, earlier: [Size?], stand_in:
     }
 }
 
-fn stand_in_for(report: Report, at: Size, chosen: [Size?]) -> Size? {
-  require chosen.size == at < report.size()
-  claim is_first_found(report, at, chosen, result)
+// The documents' positions, in the order that they get their chance to stay.
+fn turns(report: Report, choices: [Int]) -> List<Size> {
+  positions: List<Size> = List.filled_by(report.size(), at => at)
+  positions.sorted_by(at => (choices.find(report.document(at).id) else choices.size, at))
+}
 
-  for earlier, stand_in in chosen {
-    if stand_in is none and report.pair(earlier, at).outcome == :found { return earlier }
-  }
+// The earlier document goes first, since the corpus has already counted that overlap.
+fn is_found(report: Report, one: Size, other: Size) -> Bool {
+  require one < report.size() and other < report.size()
+  claim result == were_found(report, one, other)
 
-  none
+  report.pair(min(one, other), max(one, other)).outcome == :found
 }
 
 // The reporter never has to read the same wording twice.
-pub proof fn no_wording_is_kept_twice(report: Report, first: Size, second: Size) {
+pub proof fn no_wording_is_kept_twice(report: Report, choices: [Int], first: Size, second: Size) {
   require first < second < report.size()
   require report.read_alike(first, second)
 
-  claim if stand_ins(report) returns chosen {
-    chosen[first] is not none or chosen[second] is not none
+  claim if stand_ins(report, choices) returns kept_for {
+    kept_for[first] is not none or kept_for[second] is not none
   }
 
   identical_wording_is_paired(report, first, second)
