@@ -23,7 +23,9 @@ pub live passages = @saved_list.value.passages
 pub live is_ignoring = @saved_list.value.is_on and not @passages.is_empty()
 pub live is_list_unsaved = @saved_list.has_failed
 
-live readings = @pile.documents.map(document => Reading(document))
+// This is a value of its own so that choosing which version stays doesn't read the pile again.
+live in_pile = @pile.documents
+live readings = @in_pile.map(document => Reading(document))
 live patterns = @passages.map(passage => Pattern(wording(passage)))
 
 // For each passage, how many documents have it, even while the switch is off.
@@ -57,6 +59,10 @@ pub fn revise(id: Int, sample: Sample) { @saved_pile.change(it => it.revise(id, 
 pub fn remove(unwanted: [Document]) { @saved_pile.change(it => it.remove(unwanted)) }
 
 pub fn put_back(removed: [Document]) { @saved_pile.change(it => it.put_back(removed)) }
+
+pub fn keep_instead(id: Int) { @saved_pile.change(it => it.choose(id)) }
+
+pub fn forget_choices() { @saved_pile.change(it => it.forget_choices()) }
 
 pub fn list_passage(passage: Text) { @saved_list.change(it => it.add(passage)) }
 

@@ -151,7 +151,7 @@ fn expect_losses(tab: BrowserTab, drawn: Case) {
     == ["Thinning would set aside {losses.size} of {drawn.memos.size} documents"]
   expect tab.texts(css(".losses li")) == losses.map(it => {
     ending = if it.a.text == it.b.text { "Exact copy" } else { "What's different" }
-    "{it.b.name()} keeping {it.a.name()} {ending}"
+    "{it.b.name()} keeping {it.a.name()} {ending} Keep this one instead"
   })
 
   for loss in losses.filter(it => it.a.text != it.b.text) {
