@@ -169,3 +169,49 @@ test "a choice outlasts a new passage, and its switch" {
   tab.press_in("Ignore passages", "space")
   expect (shared_phrases(tab), rows(tab)) == ("9 of 15", "1 for 2*")
 }
+
+test "a choice doesn't take over a copy that wasn't found to be its own near duplicate" {
+  tab = open_tab("/")
+  keep(tab, 2)
+
+  // 1 and 3 are a missed pair.
+  keep(tab, 1)
+  expect rows(tab) == "2 for 1*, 7 for 6, 9 for 8, 14 for 13, 15 for 13, 17 for 16"
+}
+
+test "an overruled choice counts again once the newer one's document is removed" {
+  tab = open_tab("/")
+  keep(tab, 15)
+  keep(tab, 14)
+  tab.click("Documents")
+  tab.click("Remove 14. Marina letter from T. Lindqvist")
+  tab.click("Results")
+  expect rows(tab) == "2 for 1, 7 for 6, 9 for 8, 13 for 15*, 17 for 16"
+}
+
+test "a choice waits while its document is too short, and the button to forget it stays" {
+  tab = open_pile(["a b c", "a b c", "d e f g", "h i j k"])
+  tab.click("Results")
+  keep(tab, 2)
+  tab.type("Words in a phrase", "4")
+  expect rows(tab) == "" and tab.is_visible("Forget my choices")
+  tab.type("Words in a phrase", "3")
+  expect rows(tab) == "1 for 2*"
+}
+
+test "a choice that the browser has no room for still counts, and a reload asks first" {
+  tab = open_tab("/")
+  tab.set_storage_full(true)
+  keep(tab, 7)
+  expect rows(tab).contains("6 for 7*")
+  tab.reload()
+  expect tab.browser_messages() == ["Leave site?"]
+}
+
+test "the focus stays in the thinning section when the button that had it goes" {
+  tab = open_tab("/")
+  tab.press_in("Keep this one instead: 7. Paving contract, amended", "enter")
+  expect tab.is_focused(css(".losses ul"))
+  tab.press_in("Forget my choices", "enter")
+  expect tab.is_focused(css(".losses"))
+}

@@ -1,4 +1,5 @@
 import csv
+import random
 import test_tabs { BrowserTab, css, open_tab }
 import ./helpers { ignore, open_pile }
 import ./model { Case, Judged, drawn_case, ignoring_case, page_seeds }
@@ -27,6 +28,22 @@ test "the results match the plain model while passages are ignored, and once the
 
   tab.press_in("Ignore passages", "space")
   expect_results(tab, drawn_case(seed))
+}
+
+test "the results match the plain model as she makes choices, and once the settings change" {
+  set_time_limit(120s)
+  seed = each(0..page_seeds)
+  var drawn = drawn_case(seed), rng = random.stream(seed, 4)
+  tab = drawn.open("/")
+  for _ in 0..3 {
+    loss = rng.choice(drawn.thinned()) else return
+    tab.click("Keep this one instead: {loss.b.name()}")
+    drawn.clicks.push(loss.b.id)
+    expect_losses(tab, drawn)
+  }
+
+  expect_results(tab, drawn)
+  expect_results(tab, drawn.turn_dials(tab, seed))
 }
 
 test "documents that are left too short say how many words they lost, and aren't set aside" {
@@ -151,8 +168,11 @@ fn expect_losses(tab: BrowserTab, drawn: Case) {
     == ["Thinning would set aside {losses.size} of {drawn.memos.size} documents"]
   expect tab.texts(css(".losses li")) == losses.map(it => {
     ending = if it.a.text == it.b.text { "Exact copy" } else { "What's different" }
-    "{it.b.name()} keeping {it.a.name()} {ending} Keep this one instead"
+    mark = if drawn.clicks.has(it.a.id) { " (your choice)" } else { "" }
+    "{it.b.name()} keeping {it.a.name()}{mark} {ending} Keep this one instead"
   })
+
+  expect tab.is_visible("Forget my choices") == not drawn.clicks.is_empty()
 
   for loss in losses.filter(it => it.a.text != it.b.text) {
     expect tab.attribute("What's different in {loss.b.name()}", "href")
