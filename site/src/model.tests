@@ -12,7 +12,12 @@ pub fn Memo.name(self) -> Text { "{@id}. Memo {@id}" }
 
 // `passages` are the ones to ignore, each as a list of its words. `clicks` has the numbers of the
 // memos that she chose to keep, in the order that she chose them.
-pub data Case { memos: List<Memo>, settings: Settings, passages: List<List<Text>> = [], clicks: List<Int> = [] }
+pub data Case {
+  memos: List<Memo>,
+  settings: Settings,
+  passages: List<List<Text>> = [],
+  clicks: List<Int> = [],
+}
 
 // A page takes a second or two to try, so its tests use only the first few piles. Raise this for a
 // longer search.
@@ -70,7 +75,8 @@ pub fn ignoring_case(seed: Int) -> Case {
   drawn
 }
 
-// The same pile, after a few choices. Some are made twice, and some are of memos that are too short.
+// The same pile, after a few choices. Some are made twice, and some are of memos that are too
+// short.
 pub fn Case.with_choices(self, seed: Int) -> Case {
   var rng = random.stream(seed, 3)
   Case { ..self, clicks: List.filled_by(rng.between(1, 5), _ => @memos[rng.below(@memos.size)].id) }

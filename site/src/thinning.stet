@@ -41,10 +41,28 @@ pub fn stand_ins(report: Report, choices: [Int]) -> List<Size?> {
   }
 
   var kept_for: List<Size?> = List.filled(report.size(), none)
-  var staying = List<Size>()
-  for at in turns(report, choices) {
-    kept_for[at] = staying.first_where(kept => is_found(report, kept, at))
-    if kept_for[at] is none { staying.push(at) }
+  order = turns(report, choices)
+  for turn, at in order {
+    invariant kept_for.size == report.size()
+    invariant every done in order[..turn] { is_settled(report, choices, kept_for, done) }
+
+    // Whatever comes before this document has had its turn, and is settled.
+    prove every other in 0..report.size() {
+      comes_before(report, choices, other, at) == order[..turn].has(other)
+    }
+
+    prove every done in order[..turn] { not comes_before(report, choices, at, done) and done != at }
+    kept_for[at] =
+      order[..turn].first_where(kept => kept_for[kept] is none and is_found(report, kept, at))
+    prove is_settled(report, choices, kept_for, at)
+    prove every done in order[..turn] { is_settled(report, choices, kept_for, done) }
+  }
+
+  prove every at in 0..report.size() { is_settled(report, choices, kept_for, at) }
+  prove if choices.is_empty() {
+    every one in 0..report.size() {
+      every other in 0..report.size() { comes_before(report, choices, one, other) == (one < other) }
+    }
   }
 
   kept_for
@@ -89,8 +107,38 @@ pub spec fn is_first_found(report: Report, at: Size, earlier: [Size?], stand_in:
     }
 }
 
+// Whether the document at `at` goes for the first of its kept near duplicates that come before it,
+// and stays if it has none.
+spec fn is_settled(report: Report, choices: [Int], kept_for: [Size?], at: Size) -> Bool {
+  require at < kept_for.size == report.size()
+
+  (every kept in 0..report.size() {
+    if comes_before(report, choices, kept, at)
+        and kept_for[kept] is none
+        and were_found(report, kept, at) {
+      kept_for[at] is some(named)
+        and named < report.size()
+        and not comes_before(report, choices, kept, named)
+    }
+  })
+    and if kept_for[at] is some(kept) {
+      kept < report.size()
+        and comes_before(report, choices, kept, at)
+        and kept_for[kept] is none
+        and were_found(report, kept, at)
+    }
+}
+
 // The documents' positions, in the order that they get their chance to stay.
 fn turns(report: Report, choices: [Int]) -> List<Size> {
+  claim every at in result { at < report.size() }
+  claim every at in 0..report.size() { result.has(at) }
+  claim every later in 0..result.size {
+    every earlier in 0..later {
+      comes_before(report, choices, result[earlier], result[later])
+    }
+  }
+
   positions: List<Size> = List.filled_by(report.size(), at => at)
   positions.sorted_by(at => (choices.find(report.document(at).id) else choices.size, at))
 }
