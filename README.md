@@ -11,7 +11,7 @@ It's written in Stet, whose pages are experimental. It has only been tried in Ch
 
 ## Using it
 
-- **Results** opens on 24 made-up memos. It shows the near duplicates, missed pairs and false leads, what thinning would set aside, the odds that your settings give, and a table of every pair to search or download. A cluster of more than 8 documents shows its counts of near duplicates, missed pairs and false leads in place of threads, and opens to a table of those pairs.
+- **Results** opens on 24 made-up memos. It shows the near duplicates, missed pairs and false leads, what thinning would set aside (where she can choose which version stays), the odds that your settings give, and a table of every pair to search or download. A cluster of more than 8 documents shows its counts of near duplicates, missed pairs and false leads in place of threads, and opens to a table of those pairs.
 - **Follow a pair** takes any two documents through four stages: phrases, signatures, buckets and the exact check, which highlights the passages that differ. It counts those differences, and Previous and Next bring each into view on both sides, going round at the ends. Click a bucket's number to see the scrambling that it came from, and a phrase there to find it in the text.
 - **Documents** takes your own samples, as text files, as .eml files or as a paste with a line of `---` between them. Any file but an email has to be plain UTF-8 text, so UTF-16, RTF, PDF and HTML are refused. It also has the list of passages to ignore.
 - **The settings** stay beside every screen. "Scramble again" shows how much of a result was luck.
@@ -33,7 +33,7 @@ A disclaimer or a footer can make different documents look alike, so she can lis
 
 ## Choosing which version stays
 
-**A question for the owner.** The ticket says that a chosen document takes over all the copies of the one that was kept in its place. But two copies of one document needn't be near duplicates of each other, and thinning must never set a document aside unless a near duplicate of it stays. That rule was kept. Say 2 and 3 are set aside for 1, and she keeps 2 instead. If 3 falls short of the threshold with 2, or they're a missed pair, then 3 isn't set aside for 2, and stays unless it's a near duplicate of another that's kept. Should it go anyway? She could then lose text that's in nothing she keeps.
+**A question for the owner.** The ticket says that a chosen document takes over all the copies of the one that was kept in its place. But two copies of one document needn't be near duplicates of each other, and thinning must never set a document aside unless a near duplicate of it stays. That rule was kept. So a copy that falls short of the threshold with the chosen document, or makes a missed pair with it, stays unless it's a near duplicate of another that's kept. In the made-up memos, keep 2 instead and then 1 instead: 3 was set aside for 2, but now stays, since 1 and 3 are a missed pair. Should such a copy go anyway? She could then lose text that's in nothing she keeps.
 
 - **"Keep this one instead"**, on each row of the thinning list, makes that document her newest choice. It stays, and all its near duplicates are set aside for it, even ones that are added later.
 - **Thinning** goes through her choices, newest first, and then the other documents in the pile's order. Each one stays unless it's a near duplicate of one that has stayed, and its row names the first of those. So with no choices, the earliest version stays.
@@ -93,14 +93,16 @@ These are proved, for any documents and settings, of every call that returns.
 | Every document is either compared or listed as too short, and only its number of remaining words decides which. Every pair of the compared ones is judged once. | corpus.stet, report.stet | |
 | A signature has the smallest phrase number under each scrambling, and two documents share a bucket exactly when a whole band agrees. | signatures.stet, buckets.stet | The hashes themselves, and that they're fair enough for the odds to be right, are only tested. |
 | A pair's percentage is rounded down, and is never on the wrong side of the threshold. | phrases.stet | |
-| Thinning sets a document aside exactly when it's a near duplicate of an earlier one that's kept, and names the first of those. A missed pair sets nothing aside, and no two compared documents that are kept have identical wording or identical remaining words. | thinning.stet | |
+| Thinning sets a document aside exactly when it's a near duplicate of a kept one that comes before it, and names the first of those. Her choices come first, newest first, and then the rest in the pile's order, so with no choices that's the earliest. The document that she chose last is never set aside. | thinning.stet | That the page gives it her choices, and what the rows say, are only tested. |
+| Whatever she chooses, nothing is set aside unless a near duplicate of it is kept, so a missed pair sets nothing aside. No two compared documents that are kept have identical wording or identical remaining words. | thinning.stet | |
+| Choosing a document makes it her newest choice, and leaves the others in order. Choosing and forgetting change no document. Adding, editing and undoing leave the choices alone, and removing or replacing drops just those of the documents that go. Every choice is of a document in the pile. | documents.stet | That choices outlast a reload and changes to the settings or passages, and leave each pair's count and outcome on the page alone, is only tested. |
 | Adding, editing, removing and undoing leave every other document as it was, with its number. The pile refuses a change only for lack of room or a text that's too long, and then nothing changes. If there's room, Undo brings back every removed title and text, with their numbers if all of those are still free. | documents.stet | That each button asks for the right change, and that a refused Undo stays on offer, are only tested. |
 | A followed pair has the same counts, outcome, phrases and signatures as it has in the results. In the exact check, its highlighted, struck and plain passages make up each document's whole text. | trace.stet | Which words are highlighted or struck through, the differences and the count with nothing ignored are only tested. |
 | Bands that are suggested would reverse whether the pair shares a bucket. | buckets.stet | That some are found, and are the closest, is only tested. |
 
 The compiler also checks that the page's code can't use Http or load from an address, and that only desk.stet can save (package.stet). That doesn't cover links or style sheets. That it saves for the tab alone, and that "Remove all" erases, are tested.
 
-What's saved is checked as it's read: at most 100 documents, numbered in order, at most 20 passages, and each setting within its slider's range.
+What's saved is checked as it's read: at most 100 documents, numbered in order, choices only of those documents, at most 20 passages, and each setting within its slider's range.
 
 No proof covers what the page draws, the clusters, which paragraphs are suggested, reading a paste, a file or an email, or asking before work is lost. The tests that go beyond fixed examples are these:
 
@@ -110,8 +112,8 @@ No proof covers what the page draws, the clusters, which paragraphs are suggeste
 - **Highlights** mark as few words as possible, on drawn pairs. Past 500 changed words the diff library may mark more than it needs to, and just one such pair is tested.
 - **Suggestions** are compared with a plain model, on drawn piles and lists with many ties.
 - **A paste** is read as it looks, on drawn pastes with spaces and invisible characters around the dashes. **A file** is tried in nine formats.
-- **model.tests** is a plain version of the whole method, which shares no logic with the page. Signatures, outcomes, thinning and clusters are compared with it on drawn piles and settings, and all but clusters with drawn passages too.
-- **The page** is compared with that model on 16 drawn piles of up to 8 documents: the results and their download, the four stages of a pair, and removing, editing and undoing. The results and the stages are also compared with passages ignored, and the results again with the switch off. Raise `page_seeds` for a longer search.
+- **model.tests** is a plain version of the whole method, which shares no logic with the page. Signatures, outcomes, thinning and clusters are compared with it on drawn piles and settings, and all but clusters with drawn passages too. Thinning is also compared with drawn choices.
+- **The page** is compared with that model on 16 drawn piles of up to 8 documents: the results and their download, the four stages of a pair, and removing, editing and undoing. The results and the stages are also compared with passages ignored, and the results again with the switch off. The thinning list is compared after each of three choices. Raise `page_seeds` for a longer search.
 
 The odds curve, the words' shading, the ticks of a scrambling, large clusters and scrolling to a difference have fixed examples only. The expected figures for the made-up memos came from a separate Python version of the method, which isn't in the project, apart from the shading around `$`, which was worked out by hand, and those with passages ignored, which came from the owner's cases or were worked out by hand.
 
