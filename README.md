@@ -78,33 +78,39 @@ Work that isn't saved isn't dropped without a question. Escape, Back and a reloa
 
 ## The rules that it keeps
 
-These are proved, for any documents and settings, of every call that returns.
+The rules in the table are proved for any documents and settings. Three gaps apply to them all:
 
-| Rule | Where, in site/src | Where the proof stops |
+- **The proofs start from a document's text as the page holds it.** Getting that text out of a paste, a file or an email is only tested. If part of an email is left out, no rule here notices.
+- **The proofs cover the calculations, and not the screen.** It's only tested that each button and setting asks for the right thing, that her choices and passages are the ones used, and that the page shows the answers truly. That includes labels such as "Exact copy" and "Only ignored passages differ".
+- **The proofs say that an answer is right, and not that one always comes.** Finding words is proved never to crash. That nothing else crashes or stalls is only tested.
+
+REVIEWS.md lists the bugs that have been found in these gaps.
+
+| Rule | Where, in site/src | What else is only tested |
 |-|-|-|
-| Every letter and digit of a text is in a word. Words come in order, never take in a space or a symbol unless they're a sign by itself, and don't part between two letters or digits, except at a character that's a word by itself. Finding them can't panic. | words.stet | Beyond ASCII, which characters are letters or words by themselves, and how a word is spelled, are only tested. So is which apostrophes, periods and commas stay in a word. |
-| Each currency sign, % and minus is a word by itself, and a period that begins a figure is never left out. | words.stet | Which dashes are minuses, which periods begin a figure, and which characters beyond ASCII are signs, are only tested. So is that different amounts never have identical wording, and are highlighted. |
-| No word's spelling has a space in it, and two phrases match exactly when they match word for word. | words.stet, phrases.stet | |
-| Given some passages, a word is ignored exactly when it's inside a whole occurrence of one of them in the document's full wording. Their order makes no difference, and with none, every word remains. | matching.stet | That the page gives the listed passages while the switch is on, and none while it's off, is only tested. So are the counts of ignored words and of documents that it shows. |
-| A document's phrases are cut from just its remaining words, and its text is left as it was. Two piles with the same remaining words have the same phrases, signatures and outcomes. | corpus.stet, report.stet | That they're also thinned alike follows from thinning's rule below, but is only tested as a whole. |
-| A passage is refused exactly when it breaks a limit or has a listed one's wording, and then nothing changes. Otherwise it joins the list and the switch goes on. Removing one leaves the others, and the switch leaves the list. | boilerplate.stet | Which reason is given is only tested. |
-| Documents with identical wording, or identical remaining words, get identical signatures, share a bucket in every band, and are called near duplicates, unless they're too short. | report.stet | That a retyped copy has identical wording is only tested. |
-| A pair is called a near duplicate or a missed pair exactly when its true count of shared phrases meets the threshold. The hashes have no part in that count. | report.stet, phrases.stet | |
+| Every letter and digit of a text is in a word, and words come in order. A word has no space or symbol in it, unless it's a sign by itself. A run of letters and digits isn't split, except at a character that's a word by itself. | words.stet | Which apostrophes, periods and commas stay in a word. Beyond ASCII, which characters are letters or words by themselves, and which spellings count as the same. |
+| Each currency sign, % and minus is a word by itself, and a period that begins a figure is never left out. | words.stet | Recognizing those signs and periods, even $ and %. So it's only tested that different amounts have different wording, and are highlighted. |
+| Two phrases match exactly when they match word for word. | words.stet, phrases.stet | |
+| A word is ignored exactly when it's inside a whole occurrence of a passage in the document's full wording. The passages' order makes no difference, and with none, every word remains. | matching.stet | That switching "Ignore passages" off leaves every word. |
+| A document's phrases are cut from just its remaining words, and its text is left as it was. At the same settings, two piles with the same remaining words have the same phrases, signatures and outcomes. | corpus.stet, report.stet | That the two piles are also thinned alike. |
+| A passage is refused exactly when it breaks a limit or has a listed one's wording, and then nothing changes. Otherwise it joins the list and the switch goes on. Removing one leaves the others, and the switch doesn't change the list. | boilerplate.stet | Which reason a refusal gives. Which passage a click removes: a double click now removes two (REVIEWS.md). |
+| Documents with identical wording, or identical remaining words, get identical signatures, share a bucket in every band, and are called near duplicates, unless they're too short. | report.stet | That a retyped copy has identical wording. |
+| A pair is called a near duplicate or a missed pair exactly when its true count of shared phrases meets the threshold. Signatures have no part in that count. | report.stet, phrases.stet | |
 | Every document is either compared or listed as too short, and only its number of remaining words decides which. Every pair of the compared ones is judged once. | corpus.stet, report.stet | |
-| A signature has the smallest phrase number under each scrambling, and two documents share a bucket exactly when a whole band agrees. | signatures.stet, buckets.stet | The hashes themselves, and that they're fair enough for the odds to be right, are only tested. |
+| A signature has the smallest phrase number under each scrambling, and two documents share a bucket exactly when a whole band agrees. | signatures.stet, buckets.stet | How phrases are numbered and scrambled, and that this is fair enough for the odds to be right. |
 | A pair's percentage is rounded down, and is never on the wrong side of the threshold. | phrases.stet | |
-| Thinning sets a document aside exactly when it's a near duplicate of a kept one that comes before it, and names the first of those. Her choices come first, newest first, and then the rest in the pile's order, so with no choices that's the earliest. The document that she chose last is never set aside. | thinning.stet | That the page gives it her choices, and what the rows say, are only tested. |
-| Whatever she chooses, nothing is set aside unless a near duplicate of it is kept, so a missed pair sets nothing aside. No two compared documents that are kept have identical wording or identical remaining words. | thinning.stet | |
-| Choosing a document makes it her newest choice, and leaves the others in order. Choosing and forgetting change no document. Adding, editing and undoing leave the choices alone, and removing or replacing drops just those of the documents that go. Every choice is of a document in the pile. | documents.stet | That choices outlast a reload and changes to the settings or passages, and leave each pair's count and outcome on the page alone, is only tested. |
-| Adding, editing, removing and undoing leave every other document as it was, with its number. The pile refuses a change only for lack of room or a text that's too long, and then nothing changes. If there's room, Undo brings back every removed title and text, with their numbers if all of those are still free. | documents.stet | That each button asks for the right change, and that a refused Undo stays on offer, are only tested. |
-| A followed pair has the same counts, outcome, phrases and signatures as it has in the results. In the exact check, its highlighted, struck and plain passages make up each document's whole text. | trace.stet | Which words are highlighted or struck through, the differences and the count with nothing ignored are only tested. |
-| Bands that are suggested would reverse whether the pair shares a bucket. | buckets.stet | That some are found, and are the closest, is only tested. |
+| Thinning goes through her choices, newest first, and then the other documents in the pile's order. Each stays unless it's a near duplicate of one that has stayed, and then it's set aside for the first of those. The document that she chose last is never set aside. | thinning.stet | |
+| Whatever she chooses, nothing is set aside unless a near duplicate of it is kept, so a missed pair sets nothing aside. No two kept documents have identical wording or identical remaining words, unless they're too short. | thinning.stet | |
+| Choosing a document makes it her newest choice, and leaves the others in order. Choosing and forgetting change no document. Removing or replacing a document drops just its own choice. Adding, editing and undoing leave the choices alone. | documents.stet | That choices outlast a reload and changes to the settings or passages, and that they change no pair's count or outcome. |
+| Adding, editing, removing and undoing leave every other document as it was, with its number. A change is refused only for lack of room or a text that's too long, and then nothing changes. If there's room, Undo brings back every removed title and text, with their numbers if all of those are still free. | documents.stet | That an Undo with no room stays on offer. |
+| A followed pair has the same counts, outcome, phrases and signatures as it has in the results. Dividing a text into highlighted, struck and plain passages loses none of it. | trace.stet | Which words are highlighted or struck through, the number of differences, and the count with nothing ignored. |
+| When the page suggests other bands for a pair, they would reverse whether it shares a bucket. | buckets.stet | That it finds such bands, and picks the closest. |
 
 The compiler also checks that the page's code can't use Http or load from an address, and that only desk.stet can save (package.stet). That doesn't cover links or style sheets. That it saves for the tab alone, and that "Remove all" erases, are tested.
 
-What's saved is checked as it's read: at most 100 documents, numbered in order, choices only of those documents, at most 20 passages, and each setting within its slider's range.
+What's saved is checked as it's read: at most 100 documents, numbered in order, choices only of those documents, at most 20 passages, and each setting within its slider's range. A saved pile that fails the check gives way to the made-up memos.
 
-No proof covers what the page draws, the clusters, which paragraphs are suggested, reading a paste, a file or an email, or asking before work is lost. The tests that go beyond fixed examples are these:
+The clusters, which paragraphs are suggested, and asking before work is lost are also only tested. The tests that go beyond fixed examples are these:
 
 - **Words** are compared with a plain model, on drawn text and on every short run of each kind of character. Every character up to U+1FFFF is also tried alone, apart from the invisible ones and two voicing marks.
 - **Amounts** are tried in every pair of 48, with and without each sign and decimal point. Two have identical wording only if they're the same, and just the parts that differ are highlighted. Each full-width form and apostrophe is compared with its plain one, in 99 settings.
