@@ -270,3 +270,33 @@ test "a file with any other name keeps its headers" with test_tabs {
   tab = open_with([("a.eml.txt", "To: Ann\n\nHello"), ("eml", "To: Ann\n\nHello")])
   expect tab.texts(css(".cards p")) == ["To: Ann Hello", "To: Ann Hello"]
 }
+
+const note = "Please see my note below."
+const lunch = "<p>Lunch is at noon on Friday.</p>"
+
+test "an email that goes on in HTML is refused by name" with test_tabs {
+  var parts: List<Text> = [text_part("plain", note), text_part("html", lunch)]
+  if each(false, true) { parts.push(text_part("plain", "Thanks, Ann")) }
+  tab = open_with([("lunch.eml", envelope + multipart("mixed", parts))])
+  expect tab.texts(css("form .alert")) == [
+    "Nothing was added. “lunch.eml” has part of its message only in HTML, so copy its words and paste them.",
+  ]
+  expect tab.count(css(".cards h3")) == 24
+}
+
+test "HTML that's another version or an attachment is no reason to refuse" with test_tabs {
+  (plain, page) = (text_part("plain", note), text_part("html", lunch))
+  marked = "Content-Disposition: attachment\n"
+  pdf = marked + base64_part("application/pdf", "%PDF-1.4")
+  (email, title_end) = each(
+    (multipart("alternative", [plain, page]), ""),
+    (multipart("mixed", [plain, marked + page]), " (1 attachment not compared)"),
+    (
+      multipart("alternative", [plain, multipart("mixed", [page, pdf, page])]),
+      " (1 attachment not compared)",
+    ),
+  )
+
+  tab = open_with([("lunch.eml", envelope + email)])
+  expect tab.texts(css(".cards :is(h3, p)")) == ["1. lunch.eml{title_end}", note]
+}
