@@ -300,3 +300,97 @@ test "HTML that's another version or an attachment is no reason to refuse" with 
   tab = open_with([("lunch.eml", envelope + email)])
   expect tab.texts(css(".cards :is(h3, p)")) == ["1. lunch.eml{title_end}", note]
 }
+
+// The ways that one paragraph of a message may be sent.
+table Form          | is_only_html: Bool | attachments: Int {
+  plain             | false              | 0
+  both              | false              | 0
+  html_first        | false              | 0
+  beside_html_parts | false              | 1
+  beside_mixture    | false              | 0
+  html              | true               | 0
+  html_with_picture | true               | 1
+  picture_of_words  | true               | 0
+  lone_version      | true               | 0
+  blank_version     | true               | 0
+  half_a_version    | true               | 0
+}
+
+fn sent_as(form: Form, words: Str) -> Text {
+  (plain, page) = (text_part("plain", words), text_part("html", "<style>p \{}</style><p>{words}"))
+  notes = "Content-Disposition: inline; filename=notes.txt\n" + text_part("plain", "Some notes")
+  mixture = multipart("mixed", [text_part("plain", "See below"), page])
+  match form {
+    :plain => plain
+    :both => multipart("alternative", [plain, page])
+    :html_first => multipart("alternative", [page, plain])
+    :beside_html_parts => multipart("alternative", [plain, multipart("mixed", [page, notes, page])])
+    :beside_mixture => multipart("alternative", [plain, mixture])
+    :html => page
+    :html_with_picture => multipart("related", [page, base64_part("image/png", "PNG")])
+    :picture_of_words => text_part("html", `<img src="data:image/png;base64,UE5H">`)
+    :lone_version => multipart("alternative", [page])
+    :blank_version => multipart("alternative", [text_part("plain", " "), page])
+    :half_a_version => multipart("alternative", [mixture, page])
+  }
+}
+
+// The parts that may come between paragraphs, and add nothing to the message.
+table Filler    | attachments: Int {
+  blank_plain   | 0
+  empty_html    | 0
+  bare_markup   | 0
+  blank_in_both | 0
+  marked_html   | 1
+  named_html    | 1
+  saved_page    | 1
+}
+
+fn filler_part(filler: Filler) -> Text {
+  (marked, page) = ("Content-Disposition: attachment\n", text_part("html", lunch))
+  markup = "<html><title>Mail</title><style>p \{}</style><!-- x --><div>&nbsp;<br></div></html>"
+  match filler {
+    :blank_plain => text_part("plain", "\u{a0}\n")
+    :empty_html => text_part("html", "")
+    :bare_markup => base64_part("text/html", markup)
+    :blank_in_both => multipart("alternative", [text_part("plain", ""), text_part("html", markup)])
+    :marked_html => marked + page
+    :named_html => "Content-Type: text/html; name=lunch.html\n\n{lunch}"
+    :saved_page => marked + multipart("related", [page])
+  }
+}
+
+fn expect_whole_or_refused(message: List<(List<Filler>, Form)>, ending: List<Filler>) {
+  var parts = List<Text>(), paragraphs = List<Text>(), attached = ending.sum(it => it.attachments)
+  for at, (fillers, form) in message {
+    paragraphs.push("Paragraph {at}.")
+    parts.append(fillers.map(filler_part) + [sent_as(form, paragraphs[at])])
+    attached += form.attachments + fillers.sum(it => it.attachments)
+  }
+
+  // A subtype that isn't known is read as mixed, and gives this one a boundary of its own.
+  email = envelope + multipart("whole", parts + ending.map(filler_part))
+  if message.is_empty() or message.any(((_, form)) => form.is_only_html) {
+    expect to_sample("a.eml", email) fails _
+  } else {
+    count = attached.with_noun("attachment", "attachments")
+    expect to_sample("a.eml", email) == Sample {
+      title: if attached == 0 { "a.eml" } else { "a.eml ({count} not compared)" },
+      text: paragraphs.join("\n\n"),
+    }
+  }
+}
+
+test "an email is refused if any of its message is only in HTML, and is otherwise whole" (
+  message: List<(List<Filler>, Form)>,
+  ending: List<Filler>,
+) {
+  expect_whole_or_refused(message, ending)
+  expect_whole_or_refused(message.filter(((_, form)) => not form.is_only_html), ending)
+}
+
+test "any two paragraphs are whole or refused, with any other part around them" {
+  (first, second, filler) = (each(Form.all), each(Form.all), each(Filler.all))
+  expect_whole_or_refused([([], first), ([], second)], [filler])
+  expect_whole_or_refused([([filler], first), ([filler], second)], [])
+}
