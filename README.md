@@ -54,6 +54,7 @@ A disclaimer or a footer can make different documents look alike, so she can lis
   - Its title is the file's name, with an ending like "(1 attachment not compared)" if it has any. Pictures in the message, digital signatures, invitations and attached emails count as attachments.
   - The body may be up to 40 KB once it's decoded, and the file up to 10 MB (10,000,000 bytes).
   - It's refused if it has no plain-text body. A blank body is none, and nor is a plain footer below an HTML message.
+  - It's refused if any of its message is only in HTML, whether that's words or a picture. An HTML alternative to the plain text, an HTML attachment and a part that shows nothing are no reason to refuse.
   - It's also refused if the body can't be decoded without guessing: its encoding is damaged or unknown, its bytes don't fit its character set (UTF-8, if it names none), or its headers don't end at a blank line.
 - **The threshold** is a percentage: the phrases that both documents have, out of those that either has. A repeated phrase counts once, and a tie meets the threshold. The exact check shows how many shared phrases that takes.
 - A pair that meets the threshold is a **near duplicate** if it shared a bucket, and a **missed pair** if it didn't. One that shared a bucket and falls short is a **false lead**.
@@ -114,7 +115,7 @@ The clusters, which paragraphs are suggested, and asking before work is lost are
 
 - **Words** are compared with a plain model, on drawn text and on every short run of each kind of character. Every character up to U+1FFFF is also tried alone, apart from the invisible ones and two voicing marks.
 - **Amounts** are tried in every pair of 48, with and without each sign and decimal point. Two have identical wording only if they're the same, and just the parts that differ are highlighted. Each full-width form and apostrophe is compared with its plain one, in 99 settings.
-- **An email** gives exactly its author's text, in 280 mixes of headers, encodings, attachments and line endings, and drawn texts keep their wording.
+- **An email** gives exactly its author's text, in 280 mixes of headers, encodings, attachments and line endings, and drawn texts keep their wording. Drawn messages, with each paragraph sent in one of 11 ways among blank parts and attachments, are refused if any is only in HTML, and are otherwise whole.
 - **Highlights** mark as few words as possible, on drawn pairs. Past 500 changed words the diff library may mark more than it needs to, and just one such pair is tested.
 - **Suggestions** are compared with a plain model, on drawn piles and lists with many ties.
 - **A paste** is read as it looks, on drawn pastes with spaces and invisible characters around the dashes. **A file** is tried in nine formats.

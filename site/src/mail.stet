@@ -1,10 +1,15 @@
 // Reads a saved email. Its document is just the plain-text body, as a mail program would show it.
+import html
 import unicode
 import extra/mime { Part }
 import ./documents { Sample, max_document_bytes }
 import ./samples { Unfit, looks_blank, max_email_bytes }
 
 const quote_marks = ascii_set(">")
+
+// The HTML elements whose text isn't shown, and those that show something without any text.
+const unseen_tags: List<Text> = ["title", "style", "script"]
+const picture_tags: List<Text> = ["img", "svg", "video", "audio", "iframe", "object", "embed"]
 
 pub fn is_email(file_name: Str) -> Bool { file_name.lower_ascii().ends_with(".eml") }
 
@@ -15,7 +20,8 @@ pub fn to_sample(file_name: Str, bytes: [u8]) -> Sample fails Unfit {
   if problems.has(:too_many_parts) or has_broken_header(message) { fail Unfit.undecodable }
 
   // A message of one part isn't attached to itself, even if that part has a file name.
-  attached = message.attachments().filter(part => part.start != message.start)
+  attached =
+    message.attachments().filter(part => part.start != message.start) + attached_pages(message)
   text = plain_body(message, attached)
   if text.size > max_document_bytes { fail Unfit.too_long }
 
@@ -35,23 +41,76 @@ fn has_broken_header(message: Part) -> Bool {
     or header.ends_with("\n\r\n"))
 }
 
+// A saved web page may be attached as a multipart, whose HTML extra/mime takes for the message's.
+fn attached_pages(whole: Part) -> List<Part> {
+  whole.parts.flat_map(group => {
+    if not group.is_multipart { return [] }
+    disposition = group.headers.get_text("content-disposition") else ""
+    if not disposition.lower_ascii().starts_with("attachment") { return attached_pages(group) }
+    listed = group.attachments()
+    group.body_parts("text/plain").filter(part => is_html(part) and not is_among(part, listed))
+  })
+}
+
+fn is_among(part: Part, others: [Part]) -> Bool { others.any(other => other.start == part.start) }
+
+fn is_html(part: Part) -> Bool { part.headers.content_type() == "text/html" }
+
 // A body may come in several pieces, as when a picture is between two paragraphs.
 fn plain_body(message: Part, attached: [Part]) -> Text {
   var pieces = List<Text>()
-  for part in message.body_parts("text/plain") {
-    if attached.any(file => file.start == part.start) { continue }
+  for part in message_parts(message, attached) {
+    if is_blank(part) { continue }
 
-    if part.headers.content_type() == "text/plain" {
-      text = shown_text(part)
-      if not looks_blank(text) { pieces.push(unicode.trim(text)) }
-    } else if pieces.is_empty() {
-      // The message is in HTML, so any plain text after it is just a footer, such as a list adds.
-      break
+    // If the message begins in HTML, any plain text after it is just a footer, such as a list adds.
+    if is_html(part) {
+      fail if pieces.is_empty() { Unfit.no_plain_body } else { Unfit.partly_html }
     }
+
+    pieces.push(unicode.trim(shown_text(part)))
   }
 
   if pieces.is_empty() { fail Unfit.no_plain_body }
   pieces.join("\n\n")
+}
+
+// The plain and HTML parts that hold the message. Of several versions, it takes the last that's all
+// in plain text, or else every one, so that HTML is only ever left out in favor of plain text.
+fn message_parts(whole: Part, attached: [Part]) -> List<Part> {
+  if is_among(whole, attached) { return [] }
+  if not whole.is_multipart { return whole.body_parts("text/plain") }
+
+  groups = whole.parts.map(part => message_parts(part, attached))
+  if whole.headers.content_type() == "multipart/alternative"
+      and groups.last_where(version => is_all_plain(version)) is some(version) {
+    return version
+  }
+
+  groups.flat_map(group => group)
+}
+
+fn is_all_plain(version: [Part]) -> Bool {
+  version.any(part => not is_html(part) and not is_blank(part))
+    and version.all(part => not is_html(part) or is_blank(part))
+}
+
+// A part that can't be decoded may hold anything.
+fn is_blank(part: Part) -> Bool {
+  text = shown_text(part) catch _ { return false }
+  if not is_html(part) { return looks_blank(text) }
+
+  var is_unseen = false
+  for token in html.tokenizer(text) {
+    match token {
+      :start(tag) if picture_tags.has(tag.name) => return false
+      :start(tag) => is_unseen = unseen_tags.has(tag.name)
+      :end(_) => is_unseen = false
+      :text(words) if not is_unseen and not looks_blank(words) => return false
+      else => {}
+    }
+  }
+
+  true
 }
 
 fn shown_text(part: Part) -> Text {

@@ -24,7 +24,7 @@ pub fn from_paste(pasted: Str) -> List<Sample> {
 }
 
 // Why a file gives no document.
-pub type Unfit = too_long | not_plain_text | email_too_large | no_plain_body | undecodable
+pub type Unfit = too_long | not_plain_text | email_too_large | no_plain_body | partly_html | undecodable
 
 pub fn Unfit.explain(self, name: Str) -> Text {
   advice = "so copy its words and paste them."
@@ -33,6 +33,7 @@ pub fn Unfit.explain(self, name: Str) -> Text {
     :not_plain_text => "“{name}” isn't plain UTF-8 text, {advice}"
     :email_too_large => "“{name}” is over {max_email_bytes / 1_000_000} MB, {advice}"
     :no_plain_body => "“{name}” has no plain-text body, {advice}"
+    :partly_html => "“{name}” has part of its message only in HTML, {advice}"
     :undecodable => "“{name}” has a body that can't be decoded, {advice}"
   }
 }
