@@ -204,3 +204,56 @@ test "the count of differences follows the switch, and there's nothing to step t
   tab.click("Save")
   expect tab.count(css(".stepper")) == 0
 }
+
+const symbol_warning = "Symbols differ too, and may not be highlighted."
+
+fn edit_text(tab: BrowserTab, letter: Str, text: Str) {
+  tab.click("Edit {letter}")
+  tab.type("Text", text)
+  tab.click("Save")
+}
+
+test "a changed sign gets a warning when a word differs too" {
+  tab = open_exact_check(
+    "On Monday the city said that lead in the school water was >5 parts per billion.",
+    "On Tuesday the city said that lead in the school water was <5 parts per billion.",
+  )
+  for is_changed in [true, false] {
+    expect counts(tab) == ["12 of 16 phrases shared (75%)."] and tab.is_visible("1 difference")
+    expect tab.texts(css("mark")) == ["Monday", "Tuesday"]
+    expect tab.is_visible(symbol_warning) == is_changed
+    if is_changed {
+      edit_text(tab, "B", tab.texts(css(".sheet p"))[1].replace("<", ">"))
+    }
+  }
+}
+
+test "a tick that's moved gets a warning, but a comma that's dropped doesn't" {
+  (first, second, tally, warns) = each(
+    ("☒ Approved ☐ Denied by the city council", "☐ Approved ☒ Denied by the city council", 4, true),
+    ("✓ Approved Denied by the city council", "Approved ✓ Denied by the city council", 4, true),
+    ("Approved, by the city council.", "APPROVED by the city council", 3, false),
+  )
+
+  tab = open_exact_check(first, second)
+  expect counts(tab) == ["{tally} of {tally} phrases shared (100%)."]
+  expect tab.count(css("mark")) == 0 and tab.is_visible(symbol_warning) == warns
+  tab.click("Compare every character")
+  expect tab.is_visible(symbol_warning) == warns
+}
+
+test "a changed sign gets a warning beside an ignored passage, but not one inside it" {
+  only_ignored = "Only ignored passages, capitals, spacing, punctuation or symbols differ"
+  tab = open_pile([
+    "Lead was >5 parts per billion. Sent from my phone",
+    "Lead was <5 parts per billion.",
+  ])
+  ignore(tab, "Sent from my phone")
+  tab.visit("/?show=pair&a=1&b=2&stage=exact")
+  expect counts(tab)[0] == "4 of 4 phrases shared (100%)."
+  expect tab.is_visible(only_ignored) and tab.is_visible(symbol_warning)
+
+  edit_text(tab, "B", "Lead was >5 parts per billion.")
+  edit_text(tab, "A", "Lead was >5 parts per billion. Sent from + my phone")
+  expect tab.is_visible(only_ignored) and not tab.is_visible(symbol_warning)
+}
