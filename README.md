@@ -59,6 +59,7 @@ A disclaimer or a footer can make different documents look alike, so she can lis
 - **The threshold** is a percentage: the phrases that both documents have, out of those that either has. A repeated phrase counts once, and a tie meets the threshold. The exact check shows how many shared phrases that takes.
 - A pair that meets the threshold is a **near duplicate** if it shared a bucket, and a **missed pair** if it didn't. One that shared a bucket and falls short is a **false lead**.
 - **A difference** is an unbroken run of words that were added, dropped or replaced. Ignored words in the middle don't make it two.
+- **A symbol** is a character that Unicode classes as one and that isn't wording, such as >, + or ☒. Under any heading, the exact check says "Symbols differ too, and may not be highlighted." exactly when one is added, dropped, changed, reordered, or moved past a word that's neither highlighted nor struck. One between two ignored words doesn't count.
 - A document is **too short** if it has fewer remaining words than one phrase. It has no signature, so it's never paired, even with a copy of itself.
 
 A pile holds up to 100 documents of 40 KB each. With both limits reached, cutting it into phrases holds up the page for two or three seconds, even with a full list of passages. The pile with her choices, the list and the settings are kept in the tab's session storage, so they outlast a reload, and a browser that restores a closed tab may restore them too. "Remove all" erases the documents, but not a passage that was listed from one.
@@ -67,7 +68,7 @@ Work that isn't saved isn't dropped without a question. Escape, Back and a reloa
 
 ## Limits
 
-- Other symbols, such as + and >, and brackets around a figure aren't wording. So `(500)` matches `500`, and only "Compare every character" shows the difference. The same goes for a dash that isn't a minus as defined above, as in `- 500`, `-US$500` and `温度-5`.
+- Symbols aren't wording, so `>5` matches `<5` in every count, and only the exact check warns of it. Brackets around a figure are punctuation, and get no warning. So `(500)` matches `500`, and only "Compare every character" shows the difference. The same goes for a dash that isn't a minus as defined above, as in `- 500`, `-US$500` and `温度-5`.
 - Two emails with the same body are exact copies, whatever is attached, and thinning sets one aside. Only their titles say that there were attachments.
 - A passage has to match word for word, so one that's reworded or badly scanned isn't ignored. Only whole paragraphs are suggested, so a footer with no blank line above it has to be pasted in.
 - Undo is offered for ten seconds after a document's removal, even after "Remove all". A saved edit can't be undone, and nor can a passage's removal.
@@ -82,7 +83,7 @@ Work that isn't saved isn't dropped without a question. Escape, Back and a reloa
 The rules in the table are proved for any documents and settings. Three gaps apply to them all:
 
 - **The proofs start from a document's text as the page holds it.** Getting that text out of a paste, a file or an email is only tested. If part of an email is left out, no rule here notices.
-- **The proofs cover the calculations, and not the screen.** It's only tested that each button and setting asks for the right thing, that her choices and passages are the ones used, and that the page shows the answers truly. That includes labels such as "Exact copy" and "Only ignored passages differ".
+- **The proofs cover the calculations, and not the screen.** It's only tested that each button and setting asks for the right thing, that her choices and passages are the ones used, and that the page shows the answers truly. That includes labels such as "Exact copy", the exact check's headings and its warning about symbols.
 - **The proofs say that an answer is right, and not that one always comes.** Finding words is proved never to crash. That nothing else crashes or stalls is only tested.
 
 REVIEWS.md lists the bugs that have been found in these gaps.
@@ -117,6 +118,7 @@ The clusters, which paragraphs are suggested, and asking before work is lost are
 - **Amounts** are tried in every pair of 48, with and without each sign and decimal point. Two have identical wording only if they're the same, and just the parts that differ are highlighted. Each full-width form and apostrophe is compared with its plain one, in 99 settings.
 - **An email** gives exactly its author's text, in 280 mixes of headers, encodings, attachments and line endings, and drawn texts keep their wording. Drawn messages, with each paragraph sent in one of 11 ways among blank parts and attachments, are refused if any is only in HTML, and are otherwise whole.
 - **Highlights** mark as few words as possible, on drawn pairs. Past 500 changed words the diff library may mark more than it needs to, and just one such pair is tested.
+- **The warning about symbols** is compared with a plain model, on drawn pairs that differ in their words, symbols, punctuation and ignored passages.
 - **Suggestions** are compared with a plain model, on drawn piles and lists with many ties.
 - **A paste** is read as it looks, on drawn pastes with spaces and invisible characters around the dashes. **A file** is tried in nine formats.
 - **model.tests** is a plain version of the whole method, which shares no logic with the page. Signatures, outcomes, thinning and clusters are compared with it on drawn piles and settings, and all but clusters with drawn passages too. Thinning is also compared with drawn choices.

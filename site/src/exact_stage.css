@@ -4,6 +4,7 @@
 .bar small { position: absolute; bottom: 100%; translate: -50%; font-style: normal; font-weight: 700; white-space: nowrap; }
 
 h3 { margin: 0; font-size: 1.2rem; }
+.symbols { display: flex; align-items: center; gap: 0.4rem; margin: 0; color: var(--false-lead); font-weight: 600; }
 mark { padding: 0.1em 0; background: var(--marker); color: inherit; }
 mark.current { outline: 2px solid var(--ink); }
 

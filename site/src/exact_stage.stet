@@ -65,10 +65,17 @@ view Differences(trace: Trace) {
 
   <header class="row">
     <h3>{heading(trace)}</h3>
-    <label class="end">
-      <input type="checkbox" role="switch" checked={edit @shows_every_mark}/>
-      "Compare every character"
-    </label>
+    <div class="row end">
+      if trace.has_different_symbols() {
+        <p class="symbols">
+          <Icon name={icons.triangle_alert}/>"Symbols differ too, and may not be highlighted."
+        </p>
+      }
+      <label>
+        <input type="checkbox" role="switch" checked={edit @shows_every_mark}/>
+        "Compare every character"
+      </label>
+    </div>
   </header>
   if @shows_every_mark {
     <div class="panel">
@@ -145,7 +152,10 @@ fn heading(trace: Trace) -> Str {
     return "Only capitals, spacing, punctuation or symbols differ"
   }
 
-  if trace.has_same_remaining_words() { return "Only ignored passages differ" }
+  if trace.has_same_remaining_words() {
+    return "Only ignored passages, capitals, spacing, punctuation or symbols differ"
+  }
+
   "Where the wording differs"
 }
 

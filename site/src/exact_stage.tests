@@ -108,7 +108,8 @@ test "a footer in the middle of a sentence is struck through, and the pair is no
     == ["CITY OF PORT ALDER: CONFIDENTIAL", "City of Port Alder, confidential"]
   expect tab.count(css("mark")) == 0 and tab.count(css(".ignored-key")) == 1
   expect counts(tab) == ["6 of 6 phrases shared (100%).", "4 of 15 phrases (26%)"]
-  expect tab.is_visible("8 of 8 shared") and tab.is_visible("Only ignored passages differ")
+  expect tab.is_visible("8 of 8 shared")
+    and tab.is_visible("Only ignored passages, capitals, spacing, punctuation or symbols differ")
 
   tab.click("Compare every character")
   expect tab.texts(css("ins")).join(" ").contains("CITY OF PORT ALDER: CONFIDENTIAL")

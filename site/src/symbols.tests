@@ -2,6 +2,7 @@
 // twice or changes its place, so the ones that aren't highlighted are just those that both have.
 import random { Rng }
 import test_tabs
+import ./helpers { trace_of }
 import ./model { Case, Memo }
 import ./settings { Settings }
 
@@ -73,6 +74,30 @@ fn outline(own: [Piece], other: [Piece]) -> List<Piece> {
 
 fn deserves_warning(first: [Piece], second: [Piece]) -> Bool {
   outline(first, second) != outline(second, first)
+}
+
+test "symbols differ exactly when one is added, dropped, changed or moved" (seed: u32) {
+  (first, second) = drawn_pair(seed)
+  for (a, b) in [(first, second), (second, first)] {
+    expect trace_of(typed(a), typed(b), 1, ignoring: ["sent from me"]).has_different_symbols()
+      == deserves_warning(a, b)
+  }
+}
+
+test "a symbol counts wherever it is, unless it's wording or has only passed marked words" {
+  (first, second, differs) = each(
+    ("lead>5", "lead > 5", false),
+    ("lead >=5", "lead =>5", true),
+    ("lead 5", "lead 5+", true),
+    ("lead was −5", "lead was €5", false),
+    ("lead + new 5", "lead old + 5", false),
+    ("lead 5", "lead up > to 5", true),
+    ("lead + sent from me 5", "lead sent from me + 5", false),
+    ("lead 5 sent from me", "lead 5 sent from me +", true),
+    ("lead 5", "lead 5 sent from me + sent from me", false),
+  )
+
+  expect trace_of(first, second, 1, ignoring: ["sent from me"]).has_different_symbols() == differs
 }
 
 const page_pairs = 24

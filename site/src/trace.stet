@@ -1,5 +1,6 @@
 // One pair of documents, with all that the stages show about it.
 import diff
+import unicode
 import ./buckets
 import ./corpus { Entry }
 import ./documents { Document }
@@ -133,6 +134,10 @@ pub fn Trace.differences(self) -> List<Difference> {
   found
 }
 
+fn stretches_on(side: Side, differences: [Difference]) -> List<Stretch> {
+  differences.map(difference => if side == :a { difference.a } else { difference.b })
+}
+
 // The number is a difference's index. `lacks` has no text, and is where the other side's would be.
 pub type Marking = plain | ignored | differs(Size) | lacks(Size)
 
@@ -146,8 +151,7 @@ pub fn Trace.passages(self, side: Side) -> List<Passage> {
   version = @version(side)
   text = version.entry.document.text
   var passages = List<Passage>(), reached: Size = 0
-  stretches = @differences().map(difference => if side == :a { difference.a } else { difference.b })
-  for span in version.marked_spans(stretches) {
+  for span in version.marked_spans(stretches_on(side, @differences())) {
     passages.push(Passage { text: text[reached..span.start], marking: :plain })
     passages.push(Passage { text: text[span.start..span.end], marking: span.marking })
     reached = span.end
@@ -157,24 +161,36 @@ pub fn Trace.passages(self, side: Side) -> List<Passage> {
   passages
 }
 
+// How each of `all_words` is marked.
+fn Version.markings(self, stretches: [Stretch]) -> List<Marking> {
+  var compared = List.filled(@words.size, Marking.plain)
+  for index, stretch in stretches { compared[stretch.from..stretch.to].fill(:differs(index)) }
+
+  var markings = List<Marking>(), passed = 0
+  for is_ignored in @entry.ignored {
+    markings.push(if is_ignored { Marking.ignored } else { compared[passed] })
+    if not is_ignored { passed += 1 }
+  }
+
+  markings
+}
+
 data Span { start: Size, end: Size, marking: Marking }
 
 // Words that are next to each other and marked alike make one span, from its first byte to its
 // last.
 fn Version.marked_spans(self, stretches: [Stretch]) -> List<Span> {
-  var markings = List.filled(@words.size, Marking.plain), gaps = List<Span>()
+  var gaps = List<Span>()
   for index, stretch in stretches {
-    markings[stretch.from..stretch.to].fill(:differs(index))
     if stretch.from == stretch.to {
       place = @words.get(stretch.to)?.start else @words[stretch.to - 1].end
       gaps.push(Span { start: place, end: place, marking: :lacks(index) })
     }
   }
 
-  var spans = List<Span>(), passed = 0
-  for at, word in @all_words {
-    marking = if @entry.ignored[at] { Marking.ignored } else { markings[passed] }
-    if marking != :ignored { passed += 1 }
+  var spans = List<Span>()
+  for at, marking in @markings(stretches) {
+    word = @all_words[at]
     if edit spans.last() is some(last) and last.marking == marking {
       last.end = word.end
     } else {
@@ -183,4 +199,38 @@ fn Version.marked_spans(self, stretches: [Stretch]) -> List<Span> {
   }
 
   (gaps + spans.filter(span => span.marking != :plain)).sorted_by(span => span.start)
+}
+
+// Whether a symbol was added, dropped, changed, reordered, or moved past a word that isn't marked.
+pub fn Trace.has_different_symbols(self) -> Bool {
+  differences = @differences()
+  @a.symbols(stretches_on(:a, differences)) != @b.symbols(stretches_on(:b, differences))
+}
+
+// The symbols that aren't between two ignored words, each with how many plain words come before it.
+fn Version.symbols(self, stretches: [Stretch]) -> List<(Int, Char)> {
+  markings = @markings(stretches)
+  var found = List<(Int, Char)>(), plain_words = 0
+  for at in 0..=markings.size {
+    (before, after) = (markings.get(at - 1), markings.get(at))
+    if before == :plain { plain_words += 1 }
+    if before == :ignored and after == :ignored { continue }
+
+    for char in @between(@all_words, at).chars {
+      if is_symbol(char) { found.push((plain_words, char)) }
+    }
+  }
+
+  found
+}
+
+// The text between the word at `at` and the one before it. An end of the text may stand for either.
+fn Version.between(self, some_words: [Word], at: Size) -> Str {
+  text = @entry.document.text
+  text[(some_words.get(at - 1)?.end else 0)..(some_words.get(at)?.start else text.size)]
+}
+
+// Currency signs are always words.
+fn is_symbol(char: Char) -> Bool {
+  unicode.category(char) is :math_symbol | :modifier_symbol | :other_symbol
 }

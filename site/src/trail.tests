@@ -169,6 +169,6 @@ fn expect_exact_check(tab: BrowserTab, drawn: Case, pair: Judged) {
 
   expect tab.is_visible("These are exact copies") == (pair.a.text == pair.b.text)
   expect tab.is_visible("Where the wording differs") == (ours != theirs)
-  expect tab.is_visible("Only ignored passages differ")
+  expect tab.is_visible("Only ignored passages, capitals, spacing, punctuation or symbols differ")
     == (ours == theirs and pair.a.words != pair.b.words)
 }
