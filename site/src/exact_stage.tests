@@ -1,5 +1,6 @@
 import test_tabs { BrowserTab, css, open_tab }
 import ./helpers { add_documents, ignore, open_pile }
+import ./words { wording }
 
 with test_tabs
 
@@ -257,4 +258,37 @@ test "a changed sign gets a warning beside an ignored passage, but not one insid
   edit_text(tab, "B", "Lead was >5 parts per billion.")
   edit_text(tab, "A", "Lead was >5 parts per billion. Sent from + my phone")
   expect tab.is_visible(only_ignored) and not tab.is_visible(symbol_warning)
+}
+
+// This has 365 rows, each of a date and 24 readings. REVIEWS.md has the script that made it.
+const year: Str = embed "year.txt"
+
+fn year_without(month: Str) -> Text {
+  year.lines().filter(row => not row.starts_with("2025-{month}")).join("\n")
+}
+
+fn highlighted(tab: BrowserTab, side: Str) -> List<Text> {
+  tab.texts(css("[data-side={side}] mark"))
+}
+
+test "a month that's cut from a year of readings is one difference" {
+  set_time_limit(120s)
+  (month, count) = each(("01", 837), ("06", 810))
+  tab = open_exact_check(year, year_without(month))
+  if month == "01" {
+    expect counts(tab) == ["8,936 of 9,763 phrases shared (91%)."]
+  }
+
+  expect tab.texts(css(".stepper b")) == ["1 difference"]
+  expect highlighted(tab, "a").map(text => wording(text).size) == [count]
+  expect highlighted(tab, "a")[0].starts_with("2025-{month}-01 ")
+  expect highlighted(tab, "b") == []
+}
+
+test "a reading that's changed can be picked out, though a month was cut too" {
+  set_time_limit(120s)
+  tab = open_exact_check(year, year_without("01").replace("2025-03-01 94 ", "2025-03-01 0 "))
+  expect tab.texts(css(".stepper b")) == ["2 differences"]
+  expect highlighted(tab, "a").map(text => wording(text).size) == [837, 1]
+  expect highlighted(tab, "a")[1] == "94" and highlighted(tab, "b") == ["0"]
 }
