@@ -59,6 +59,8 @@ A disclaimer or a footer can make different documents look alike, so she can lis
 - **The threshold** is a percentage: the phrases that both documents have, out of those that either has. A repeated phrase counts once, and a tie meets the threshold. The exact check shows how many shared phrases that takes.
 - A pair that meets the threshold is a **near duplicate** if it shared a bucket, and a **missed pair** if it didn't. One that shared a bucket and falls short is a **false lead**.
 - **A difference** is an unbroken run of words that were added, dropped or replaced. Ignored words in the middle don't make it two.
+  - The page never highlights more words than it needs to, however long or unlike the texts are, so there's no warning of that beside the count.
+  - Dropping or adding one unbroken run, of any length, is 1 difference. If it could be marked in several places, whole sentences are preferred, and then whole lines.
 - **A symbol** is a character that Unicode classes as one and that isn't wording, such as >, + or ☒. Under any heading, the exact check says "Symbols differ too, and may not be highlighted." exactly when one is added, dropped, changed, reordered, or moved past a word that's neither highlighted nor struck. One between two ignored words doesn't count.
 - A document is **too short** if it has fewer remaining words than one phrase. It has no signature, so it's never paired, even with a copy of itself.
 
@@ -69,6 +71,7 @@ Work that isn't saved isn't dropped without a question. Escape, Back and a reloa
 ## Limits
 
 - Symbols aren't wording, so `>5` matches `<5` in every count, and only the exact check warns of it. Brackets around a figure are punctuation, and get no warning. So `(500)` matches `500`, and only "Compare every character" shows the difference. The same goes for a dash that isn't a minus as defined above, as in `- 500`, `-US$500` and `温度-5`.
+- Highlights may split an added sentence, where the texts differ elsewhere too. They mark the fewest words, which needn't be the edit that was made. So in a table, the figures between a long cut and a change that's close to it may be matched with some in the cut, which gives more differences and can leave the new figure unmarked.
 - Two emails with the same body are exact copies, whatever is attached, and thinning sets one aside. Only their titles say that there were attachments.
 - A passage has to match word for word, so one that's reworded or badly scanned isn't ignored. Only whole paragraphs are suggested, so a footer with no blank line above it has to be pasted in.
 - Undo is offered for ten seconds after a document's removal, even after "Remove all". A saved edit can't be undone, and nor can a passage's removal.
@@ -117,7 +120,7 @@ The clusters, which paragraphs are suggested, and asking before work is lost are
 - **Words** are compared with a plain model, on drawn text and on every short run of each kind of character. Every character up to U+1FFFF is also tried alone, apart from the invisible ones and two voicing marks.
 - **Amounts** are tried in every pair of 48, with and without each sign and decimal point. Two have identical wording only if they're the same, and just the parts that differ are highlighted. Each full-width form and apostrophe is compared with its plain one, in 99 settings.
 - **An email** gives exactly its author's text, in 280 mixes of headers, encodings, attachments and line endings, and drawn texts keep their wording. Drawn messages, with each paragraph sent in one of 11 ways among blank parts and attachments, are refused if any is only in HTML, and are otherwise whole.
-- **Highlights** mark as few words as possible, on drawn pairs. Past 500 changed words the diff library may mark more than it needs to, and just one such pair is tested.
+- **Highlights** mark as few words as possible, on drawn pairs of up to 1,200 words. On long drawn tables of figures, one run that's added or dropped is 1 difference, and a few cuts and changes that are far apart are that many.
 - **The warning about symbols** is compared with a plain model, on drawn pairs that differ in their words, symbols, punctuation and ignored passages.
 - **Suggestions** are compared with a plain model, on drawn piles and lists with many ties.
 - **A paste** is read as it looks, on drawn pastes with spaces and invisible characters around the dashes. **A file** is tried in nine formats.
@@ -131,6 +134,7 @@ The odds curve, the words' shading, the ticks of a scrambling, large clusters an
 It uses the starter's look, data_table, diff_view, tabs, dialog, toasts, uploads and icons, and extra/mime to read emails. These were left:
 
 - diff_view draws "Compare every character", but not the side-by-side highlights, which have to ignore capitals and punctuation as the count does.
+- diff, since past 500 changed words it may mark far more than it needs to, as it does in a table of figures.
 - combobox, since a plain select is enough to choose among a few dozen documents.
 - tooltips, since the only hints are an icon's name or a title in full, which `title` gives.
 - extra/undo, since it restores a whole earlier pile, and undoing a removal here keeps the edits made since.

@@ -1,7 +1,6 @@
 // Long texts that repeat a few words over and over, as a table of figures does.
 import random { Rng }
 import ./helpers { most_in_common, trace_of }
-import ./trace { Difference }
 
 fn figures(edit rng: Rng, count: Int, kinds: Int) -> List<Text> {
   List.filled_by(count, _ => "{rng.below(kinds)}")

@@ -3,6 +3,7 @@ import browser
 import icons { Icon }
 import extra/diff_view
 import extra/prose_diff
+import ./differences { Difference }
 import ./parts { IgnoredKey, Sheet }
 import ./phrases { Overlap }
 import ./settings { Threshold }
@@ -63,10 +64,12 @@ view NothingIgnored(overlap: Overlap) {
 view Differences(trace: Trace) {
   var shows_every_mark = false
 
+  live found = trace.differences()
+
   <header class="row">
     <h3>{heading(trace)}</h3>
     <div class="row end">
-      if trace.has_different_symbols() {
+      if trace.has_different_symbols(@found) {
         <p class="symbols">
           <Icon name={icons.triangle_alert}/>"Symbols differ too, and may not be highlighted."
         </p>
@@ -88,14 +91,14 @@ view Differences(trace: Trace) {
     </div>
   } else {
     <IgnoredKey trace={trace}/>
-    <SideBySide trace={trace}/>
+    <SideBySide trace={trace} found={@found}/>
   }
 }
 
-view SideBySide(trace: Trace) {
+view SideBySide(trace: Trace, found: [Difference]) {
   var wanted: Size? = none
 
-  live count = trace.differences().size
+  live count = found.size
 
   // An edit or the switch can leave fewer differences.
   live current = if @wanted is some(index) and index < @count { index } else { none }
@@ -132,7 +135,7 @@ view SideBySide(trace: Trace) {
     }
     <div class="two-up">
       for side in Side.all {
-        <Highlighted trace={trace} side={side} current={@current}/>
+        <Highlighted trace={trace} found={found} side={side} current={@current}/>
       }
     </div>
   </div>
@@ -159,8 +162,8 @@ fn heading(trace: Trace) -> Str {
   "Where the wording differs"
 }
 
-view Highlighted(trace: Trace, side: Side, current: Size?) {
-  live passages = trace.passages(side)
+view Highlighted(trace: Trace, found: [Difference], side: Side, current: Size?) {
+  live passages = trace.passages(side, found)
 
   <Sheet side={side} document={trace.version(side).entry.document}>
     for index, passage in @passages key index {

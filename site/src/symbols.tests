@@ -76,11 +76,15 @@ fn deserves_warning(first: [Piece], second: [Piece]) -> Bool {
   outline(first, second) != outline(second, first)
 }
 
+fn symbols_differ(first: Str, second: Str) -> Bool {
+  trace = trace_of(first, second, 1, ignoring: ["sent from me"])
+  trace.has_different_symbols(trace.differences())
+}
+
 test "symbols differ exactly when one is added, dropped, changed or moved" (seed: u32) {
   (first, second) = drawn_pair(seed)
   for (a, b) in [(first, second), (second, first)] {
-    expect trace_of(typed(a), typed(b), 1, ignoring: ["sent from me"]).has_different_symbols()
-      == deserves_warning(a, b)
+    expect symbols_differ(typed(a), typed(b)) == deserves_warning(a, b)
   }
 }
 
@@ -97,7 +101,7 @@ test "a symbol counts wherever it is, unless it's wording or has only passed mar
     ("lead 5", "lead 5 sent from me + sent from me", false),
   )
 
-  expect trace_of(first, second, 1, ignoring: ["sent from me"]).has_different_symbols() == differs
+  expect symbols_differ(first, second) == differs
 }
 
 const page_pairs = 24

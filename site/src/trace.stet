@@ -1,8 +1,8 @@
 // One pair of documents, with all that the stages show about it.
-import diff
 import unicode
 import ./buckets
 import ./corpus { Entry }
+import ./differences { Difference, Stretch, Wording }
 import ./documents { Document }
 import ./matching { remaining }
 import ./phrases { Overlap }
@@ -107,35 +107,28 @@ pub fn Trace.neighbors(self, report: Report, side: Side, band: Size) -> List<Doc
   members.filter(at => at != @pair.first and at != @pair.second).map(at => copy report.document(at))
 }
 
-// Some of one side's remaining words, up to but not including `to`.
-pub data Stretch { from: Size, to: Size }
-
-// What each side has between two words that they have in common. One of them may have nothing.
-pub data Difference { a: Stretch, b: Stretch }
-
+// The stretches count remaining words. Finding them can take a while, so the functions below are
+// given them as `found`.
 pub fn Trace.differences(self) -> List<Difference> {
-  var found = List<Difference>(), next_a: Size = 0, next_b: Size = 0
-  in_common = diff.items(@a.wording(), @b.wording()).filter_map(change => match change {
-    :same(in_a, in_b) => (in_a, in_b)
-    else => none
-  })
-
-  for (in_a, in_b) in in_common + [(@a.words.size, @b.words.size)] {
-    if in_a > next_a or in_b > next_b {
-      found.push(Difference {
-        a: Stretch { from: next_a, to: in_a },
-        b: Stretch { from: next_b, to: in_b },
-      })
-    }
-
-    (next_a, next_b) = (in_a + 1, in_b + 1)
-  }
-
-  found
+  differences.between(@a.with_pauses(), @b.with_pauses())
 }
 
-fn stretches_on(side: Side, differences: [Difference]) -> List<Stretch> {
-  differences.map(difference => if side == :a { difference.a } else { difference.b })
+fn Version.with_pauses(self) -> Wording {
+  Wording { words: @wording(), pauses: List.filled_by(@words.size + 1, at => @pause_before(at)) }
+}
+
+// The end of a sentence counts for more than the end of a line, since prose may be wrapped.
+fn Version.pause_before(self, at: Size) -> Int {
+  gap = @between(@words, at)
+  if at == 0 or at == @words.size or gap.chars.any(char => char is '.' | '!' | '?' | '。') {
+    return 2
+  }
+
+  if gap.has('\n') { 1 } else { 0 }
+}
+
+fn stretches_on(side: Side, found: [Difference]) -> List<Stretch> {
+  found.map(difference => if side == :a { difference.a } else { difference.b })
 }
 
 // The number is a difference's index. `lacks` has no text, and is where the other side's would be.
@@ -145,13 +138,13 @@ pub data Passage { text: Text, marking: Marking }
 
 // One side's whole text, divided into what's ignored, what the other side has in the same order,
 // and what it lacks.
-pub fn Trace.passages(self, side: Side) -> List<Passage> {
+pub fn Trace.passages(self, side: Side, found: [Difference]) -> List<Passage> {
   claim result.flat_map(passage => passage.text.bytes) == @version(side).entry.document.text
 
   version = @version(side)
   text = version.entry.document.text
   var passages = List<Passage>(), reached: Size = 0
-  for span in version.marked_spans(stretches_on(side, @differences())) {
+  for span in version.marked_spans(stretches_on(side, found)) {
     passages.push(Passage { text: text[reached..span.start], marking: :plain })
     passages.push(Passage { text: text[span.start..span.end], marking: span.marking })
     reached = span.end
@@ -202,9 +195,8 @@ fn Version.marked_spans(self, stretches: [Stretch]) -> List<Span> {
 }
 
 // Whether a symbol was added, dropped, changed, reordered, or moved past a word that isn't marked.
-pub fn Trace.has_different_symbols(self) -> Bool {
-  differences = @differences()
-  @a.symbols(stretches_on(:a, differences)) != @b.symbols(stretches_on(:b, differences))
+pub fn Trace.has_different_symbols(self, found: [Difference]) -> Bool {
+  @a.symbols(stretches_on(:a, found)) != @b.symbols(stretches_on(:b, found))
 }
 
 // The symbols that aren't between two ignored words, each with how many plain words come before it.

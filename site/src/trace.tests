@@ -3,8 +3,10 @@ import ./model { ignoring_case }
 
 fn Passage.differs(self) -> Bool { @marking is :differs(_) }
 
+fn Trace.shown(self, side: Side) -> List<Passage> { @passages(side, @differences()) }
+
 fn marked(trace: Trace, side: Side) -> Text {
-  trace.passages(side)
+  trace.shown(side)
     .map(it => match it.marking {
       :plain | :lacks(_) => it.text
       :ignored => "<{it.text}>"
@@ -17,6 +19,19 @@ test "differing words are marked on the side that has them" {
   trace = trace_of("It is NOT safe. Deep, wide cracks!", "it is safe: ordinary wear", 2)
   expect marked(trace, :a) == "It is [NOT] safe. [Deep, wide cracks]!"
   expect marked(trace, :b) == "it is safe: [ordinary wear]"
+}
+
+test "a sentence or a row that's added is marked whole, though its neighbor is like it" {
+  (before, added, after) = each(
+    ("", "The bridge is not safe for school buses", ". The bridge is safe for cars."),
+    ("The bridge is safe for cars. ", "The tunnel is not safe for cars", "."),
+    ("It is late. ", "It is\nnot too late", ". It is\ndark."),
+    ("May 1 0 0\n", "May 2 0 0", "\nMay 3 0 0"),
+  )
+
+  (longer, shorter) = (before + added + after, before + after)
+  expect marked(trace_of(longer, shorter, 1), :a) == "{before}[{added}]{after}"
+  expect marked(trace_of(shorter, longer, 1), :b) == "{before}[{added}]{after}"
 }
 
 test "a changed fraction or power is marked" {
@@ -48,7 +63,7 @@ test "different amounts never have identical wording, and just the parts that di
       trace = trace_of("{before}{ours.join("")}{after}", "{before}{theirs.join("")}{after}", 1)
       expect (ours, theirs, trace.has_identical_wording()) == (ours, theirs, ours == theirs)
       for (side, own, other) in [(Side.a, ours, theirs), (Side.b, theirs, ours)] {
-        expect trace.passages(side).filter(it => it.differs()).map(it => it.text).join("")
+        expect trace.shown(side).filter(it => it.differs()).map(it => it.text).join("")
           == own.filter(part => not other.has(part)).join("")
       }
     }
@@ -61,12 +76,11 @@ test "no text is lost, and what isn't marked is the same on both sides" (
 ) {
   trace = trace_of("“É {text_of(a)}”", "{text_of(b)}, é.", 1)
   for side in Side.all {
-    expect trace.passages(side).map(it => it.text).join("")
-      == trace.version(side).entry.document.text
+    expect trace.shown(side).map(it => it.text).join("") == trace.version(side).entry.document.text
   }
 
   unmarked = Side.all.map(side => {
-    trace.passages(side).filter(it => not it.differs()).flat_map(it => words.wording(it.text))
+    trace.shown(side).filter(it => not it.differs()).flat_map(it => words.wording(it.text))
   })
 
   expect unmarked[0] == unmarked[1]
@@ -79,7 +93,7 @@ test "as few words as possible are marked, in passages that run from one word to
   (first, second) = ([Token.red] + a, b + [Token.fee])
   trace = trace_of("({text_of(first)})", "{text_of(second).upper_ascii().replace(" ", ", ")}.", 1)
   for (side, size) in [(Side.a, first.size), (Side.b, second.size)] {
-    marks = trace.passages(side).filter(it => it.differs())
+    marks = trace.shown(side).filter(it => it.differs())
     expect marks.sum(it => words.wording(it.text).size) == size - most_in_common(first, second)
     expect marks.all(it => not it.text.is_empty() and it.text.trim_chars(between) == it.text)
     expect not marked(trace, side).contains("] [") and not marked(trace, side).contains("], [")
@@ -88,13 +102,12 @@ test "as few words as possible are marked, in passages that run from one word to
 
 const between = ascii_set(" ,.()")
 
-// Past 500 changes, the library no longer promises the shortest answer.
 test "a long document with many changes has just its changed words marked" {
   first = List.filled_by(3000, n => "w{n}")
   second = List.filled_by(3000, n => if n % 5 == 0 { "x{n}" } else { "w{n}" })
   trace = trace_of(first.join(" "), second.join(" "), 3)
   for (side, letter) in [(Side.a, "w"), (Side.b, "x")] {
-    expect trace.passages(side).filter(it => it.differs()).map(it => copy it.text)
+    expect trace.shown(side).filter(it => it.differs()).map(it => copy it.text)
       == List.filled_by(600, n => "{letter}{5 * n}")
   }
 }
@@ -120,7 +133,7 @@ test "just the ignored words are struck through, and the rest are compared by th
   trace = Trace.of(report, 0, 1)
   common = most_in_common(drawn.remaining(a), drawn.remaining(b))
   for (side, memo) in [(Side.a, a), (Side.b, b)] {
-    passages = trace.passages(side)
+    passages = trace.shown(side)
     expect passages.map(it => it.text).join("") == memo.text
     expect words_in(passages.filter(it => it.marking == :ignored)) == drawn.ignored(memo)
     expect words_in(passages.filter(it => it.marking != :ignored)) == drawn.remaining(memo)
@@ -136,7 +149,7 @@ fn words_in(passages: [Passage]) -> List<Text> {
 }
 
 fn numbered(trace: Trace, side: Side) -> Text {
-  trace.passages(side)
+  trace.shown(side)
     .map(it => match it.marking {
       :plain | :ignored => it.text
       :differs(index) | :lacks(index) => "[{index}{it.text}]"
@@ -158,7 +171,7 @@ test "the differences are in the same places among the words that both sides hav
   trace = trace_of("桥{text_of(a)}", "{text_of(b)}桥", 1, ignoring: ["red tape fee"])
   outlines = Side.all.map(side => {
     var outline = List<Text>()
-    for passage in trace.passages(side) {
+    for passage in trace.shown(side) {
       match passage.marking {
         :plain => outline.append(words_in([passage]))
         :differs(index) | :lacks(index) if outline.last() != "#{index}" => outline.push("#{index}")
