@@ -144,7 +144,7 @@ view SideBySide(trace: Trace, found: [Difference]) {
 // The difference starts a third of the way down each sheet, so that the two are level.
 fn scroll_to_current(side: Side) {
   place = document.query_selector(".sheet[data-side={side.name}] .current") else return
-  paper = place.parent_element else return
+  paper = place.closest("p") else return
   (inner, outer) = (place.get_bounding_client_rect(), paper.get_bounding_client_rect())
   paper.scroll_top += inner.top - outer.top - outer.height / 3.0
 }
@@ -166,13 +166,19 @@ view Highlighted(trace: Trace, found: [Difference], side: Side, current: Size?) 
   live passages = trace.passages(side, found)
 
   <Sheet side={side} document={trace.version(side).entry.document}>
-    for index, passage in @passages key index {
-      match passage.marking {
-        :plain => "{passage.text}"
-        :ignored => <s>{passage.text}</s>
-        :differs(number) => <mark class.current={number == current}>{passage.text}</mark>
-        :lacks(number) => <span class="gap" class.current={number == current}></span>
-      }
+    // The sheet looks for its direction again after each insertion, which is slow in a text that
+    // has no letters. So the passages go in as groups.
+    for place, group in @passages.chunks(200) key place {
+      <span>
+        for index, passage in group key index {
+          match passage.marking {
+            :plain => "{passage.text}"
+            :ignored => <s>{passage.text}</s>
+            :differs(number) => <mark class.current={number == current}>{passage.text}</mark>
+            :lacks(number) => <span class="gap" class.current={number == current}></span>
+          }
+        }
+      </span>
     }
   </Sheet>
 }

@@ -1,3 +1,4 @@
+import random
 import test_tabs { BrowserTab, css, open_tab }
 import ./helpers { add_documents, ignore, open_pile }
 import ./words { wording }
@@ -291,4 +292,16 @@ test "a reading that's changed can be picked out, though a month was cut too" {
   expect tab.texts(css(".stepper b")) == ["2 differences"]
   expect highlighted(tab, "a").map(text => wording(text).size) == [837, 1]
   expect highlighted(tab, "a")[1] == "94" and highlighted(tab, "b") == ["0"]
+}
+
+// The count came from the textbook table, which is too slow to run here.
+test "two unlike documents of 40 KB are shown whole, with as few figures marked as can be" {
+  set_time_limit(120s)
+  var rng = random.new(1)
+  texts = List.filled_by(2, _ => List.filled_by(20_000, _ => "{rng.below(10)}").join(" "))
+  tab = open_exact_check(texts[0], texts[1])
+  expect tab.texts(css(".sheet p")) == texts
+  for side in ["a", "b"] {
+    expect wording(highlighted(tab, side).join(" ")).size == 10_523
+  }
 }
