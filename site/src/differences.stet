@@ -4,7 +4,7 @@ import ./subsequence { longest_shared }
 import ./words { Spelling }
 
 // Some of one side's words, up to but not including `to`.
-pub data Stretch { from: Size, to: Size }
+pub data Stretch { from: Size, to: Size } where from <= to
 
 // What each side has between two words that they have in common. One of them may have nothing.
 pub data Difference { a: Stretch, b: Stretch }
@@ -15,6 +15,13 @@ pub data Wording { words: List<Spelling>, pauses: List<Int> } where pauses.size 
 // First it finds the most words that both have in the same order. Where words repeat, those could
 // be scattered in many ways, so it then lays them out in runs that are as long as it can make them.
 pub fn between(a: Wording, b: Wording) -> List<Difference> {
+  // Before each difference, and after the last, both sides have the same words.
+  claim every index, difference in result {
+    is_same_up_to(a.words, b.words, result[..index], difference.a.from, difference.b.from)
+  }
+
+  claim is_same_up_to(a.words, b.words, result, a.words.size, b.words.size)
+
   var numbers = Map<Spelling, u32>()
   (ours, theirs) = (numbered(a.words, edit numbers), numbered(b.words, edit numbers))
   shared = longest_shared(ours, theirs)
@@ -22,6 +29,8 @@ pub fn between(a: Wording, b: Wording) -> List<Difference> {
 
   var found = List<Difference>(), at_a: Size = 0, at_b: Size = 0, placed: Size = 0
   loop {
+    invariant at_a == (found.last()?.a.to else 0) and at_b == (found.last()?.b.to else 0)
+
     run = matching_run(a.words[at_a..], b.words[at_b..])
     (end_a, end_b) = (at_a + run, at_b + run)
     if end_a == a.words.size and end_b == b.words.size { return found }
@@ -44,6 +53,22 @@ pub fn between(a: Wording, b: Wording) -> List<Difference> {
   }
 }
 
+// Whether the words that follow the last of the `earlier` differences are the same, up to these
+// ends.
+spec fn is_same_up_to(
+  a: [Spelling],
+  b: [Spelling],
+  earlier: [Difference],
+  end_a: Size,
+  end_b: Size,
+) -> Bool {
+  start_a = earlier.last()?.a.to else 0
+  start_b = earlier.last()?.b.to else 0
+  start_a <= end_a <= a.size
+    and start_b <= end_b <= b.size
+    and a[start_a..end_a] == b[start_b..end_b]
+}
+
 // Numbers are quicker to compare than words.
 fn numbered(wording: [Spelling], edit numbers: Map<Spelling, u32>) -> List<u32> {
   wording.map(word => numbers.get_or_insert(word, u32(numbers.size)))
@@ -51,6 +76,8 @@ fn numbered(wording: [Spelling], edit numbers: Map<Spelling, u32>) -> List<u32> 
 
 // How many items the two begin with in common.
 fn matching_run<T: Equal>(a: [T], b: [T]) -> Size {
+  claim result <= a.size and result <= b.size and a[..result] == b[..result]
+
   var size: Size = 0
   while size < a.size and size < b.size and a[size] == b[size] { size += 1 }
   size
@@ -102,6 +129,8 @@ fn longest_opening(wanted: [u32], words: [u32], first: Size, last: Size) -> (Siz
 // as their last. This says how many places make them start and end at the strongest breaks, so that
 // an added sentence or row is marked whole.
 fn Wording.retreat(self, from: Size, to: Size, room: Size) -> Size {
+  claim result <= room
+
   var best: Size = 0
   for back in 1..=room {
     if @words[from - back] != @words[to - back] { break }

@@ -24,7 +24,13 @@ pub fn from_paste(pasted: Str) -> List<Sample> {
 }
 
 // Why a file gives no document.
-pub type Unfit = too_long | not_plain_text | email_too_large | no_plain_body | partly_html | undecodable
+pub type Unfit =
+  | too_long
+  | not_plain_text
+  | email_too_large
+  | no_plain_body
+  | partly_html
+  | undecodable
 
 pub fn Unfit.explain(self, name: Str) -> Text {
   advice = "so copy its words and paste them."

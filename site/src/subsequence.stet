@@ -28,9 +28,9 @@ fn by_halves(a: [u32], b: [u32]) -> List<u32> {
   longest_shared(a[..half], b[..cut]) + longest_shared(a[half..], b[cut..])
 }
 
-// For each n up to b's size, the most items that `a` shares in order with the first n of `b`. That's
-// the table's last row. A row is kept as one bit for each item of `b`, which is 0 where the count
-// goes up (Crochemore, Iliopoulos, Pinzon and Reid, 2001).
+// For each n up to b's size, the most items that `a` shares in order with the first n of `b`.
+// That's the table's last row. A row is kept as one bit for each item of `b`, which is 0 where the
+// count goes up (Crochemore, Iliopoulos, Pinzon and Reid, 2001).
 fn shared_counts(a: [u32], b: [u32]) -> List<Int> {
   blocks = b.size.ceil_div(block_size)
 
