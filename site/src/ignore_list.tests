@@ -162,3 +162,32 @@ test "a full list refuses a suggestion too, and what she typed stays in the box"
   expect before.0.size == 40 and (listed(tab), suggested(tab)) == before
   expect tab.value("Paste a passage") == "Half a thought"
 }
+
+const three_passages: List<Text> = [
+  "Sent from my phone",
+  "Not for public release",
+  "City of Port Alder",
+]
+
+fn passages_left(tab: BrowserTab) -> List<Text> { tab.texts(css(".listed p")) }
+
+// This clicks wherever the pointer is, whatever has come to be there.
+fn click_in_place(tab: BrowserTab) {
+  tab.pointer_down()
+  tab.pointer_up()
+}
+
+test "a double click removes just one passage, and a later click removes the next" {
+  set_time_limit(120s)
+  tab = open_pile(["Mine"])
+  for passage in three_passages { ignore(tab, passage) }
+  tab.hover("Remove passage 1")
+  click_in_place(tab)
+  wait(each(30ms, 200ms, 450ms))
+  click_in_place(tab)
+  expect passages_left(tab) == three_passages[1..]
+
+  wait(1s)
+  click_in_place(tab)
+  expect passages_left(tab) == ["City of Port Alder"]
+}
