@@ -191,3 +191,28 @@ test "a double click removes just one passage, and a later click removes the nex
   click_in_place(tab)
   expect passages_left(tab) == ["City of Port Alder"]
 }
+
+// What the tab has saved once it has the memos and three passages, and she has pressed the button.
+fn saved_after(address: Str, button: Str, is_double: Bool) -> List<Text?> {
+  tab = open_tab("/?show=documents")
+  for passage in three_passages { ignore(tab, passage) }
+  tab.visit(address)
+  if is_double { tab.double_click(button) } else { tab.click(button) }
+  wait(5s)
+  ["pile", "boilerplate"].map(key => tab.stored(:session, key))
+}
+
+test "in any list whose rows move up, a double click does what one click does" {
+  set_time_limit(120s)
+  (address, button) = each(
+    ("/?show=documents", "Remove passage 1"),
+    ("/?show=documents", "Remove passage 2"),
+    ("/?show=documents", "Remove passage 3"),
+    ("/?show=documents", "Ignore suggestion 1"),
+    ("/?show=documents", "Ignore suggestion 2"),
+    ("/?show=documents", css(".cards li:first-child button:last-child")),
+    ("/", css(".losses li:first-child button")),
+  )
+
+  expect saved_after(address, button, true) == saved_after(address, button, false)
+}
