@@ -24,6 +24,7 @@ Spell checking is off wherever she types, since some browsers do it on a server.
 A disclaimer or a footer can make different documents look alike, so she can list passages to ignore.
 
 - **The list** starts empty, and holds up to 20 passages, of at least 3 words and at most 40 KB each. One that breaks a limit, or has a listed passage's wording, is refused with the reason. Each says how many documents have it, whether or not the switch is on. The list is saved for the tab, and applies to documents that are added or edited later.
+- **One click or double click never removes two passages.** A second click in the same place within half a second removes nothing.
 - **The switch**, "Ignore passages", is in the settings while the list has passages. Adding one turns it on. Switching it off or emptying the list brings back every result. "Remove all" and "Reset the settings" leave both the list and the switch alone.
 - **A word is ignored** exactly when the switch is on and it's inside a whole occurrence of a listed passage's wording. Every occurrence counts, even if they overlap. They're found in the full wording, so one passage never makes or spoils another's match, and the list's order doesn't matter.
 - **The remaining words** close up, so a phrase can span a footer. Every signature, count, outcome and thinning choice is what it would be if the documents held only those. No document's text is changed.
@@ -98,7 +99,7 @@ REVIEWS.md lists the bugs that have been found in these gaps.
 | Two phrases match exactly when they match word for word. | words.stet, phrases.stet | |
 | A word is ignored exactly when it's inside a whole occurrence of a passage in the document's full wording. The passages' order makes no difference, and with none, every word remains. | matching.stet | That switching "Ignore passages" off leaves every word. |
 | A document's phrases are cut from just its remaining words, and its text is left as it was. At the same settings, two piles with the same remaining words have the same phrases, signatures and outcomes. | corpus.stet, report.stet | That the two piles are also thinned alike. |
-| A passage is refused exactly when it breaks a limit or has a listed one's wording, and then nothing changes. Otherwise it joins the list and the switch goes on. Removing one leaves the others, and the switch doesn't change the list. | boilerplate.stet | Which reason a refusal gives. Which passage a click removes: a double click now removes two (REVIEWS.md). |
+| A passage is refused exactly when it breaks a limit or has a listed one's wording, and then nothing changes. Otherwise it joins the list and the switch goes on. Removing one leaves the others, and the switch doesn't change the list. | boilerplate.stet | Which reason a refusal gives. Which passage a click removes, and that a double click removes only that one. |
 | Documents with identical wording, or identical remaining words, get identical signatures, share a bucket in every band, and are called near duplicates, unless they're too short. | report.stet | That a retyped copy has identical wording. |
 | A pair is called a near duplicate or a missed pair exactly when its true count of shared phrases meets the threshold. Signatures have no part in that count. | report.stet, phrases.stet | |
 | Every document is either compared or listed as too short, and only its number of remaining words decides which. Every pair of the compared ones is judged once. | corpus.stet, report.stet | |

@@ -10,9 +10,22 @@ import ./samples
 var typed = ""
 var problem: Text? = none
 
+// Two clicks that are this close in time and place are one double click.
+const double_click_ms = 500.0
+const double_click_pixels = 8.0
+
+data Click { ms: F64, x: F64, y: F64 }
+
+fn Click.repeats(self, earlier: Click) -> Bool {
+  @ms - earlier.ms < double_click_ms
+    and max((@x - earlier.x).abs(), (@y - earlier.y).abs()) < double_click_pixels
+}
+
 pub live has_draft = not samples.looks_blank(@typed)
 
 pub view IgnoreList() {
+  var last_removal: Click? = none
+
   fn submit() {
     desk.list_passage(unicode.trim(@typed)) catch refusal {
       @problem = refusal.explain()
@@ -23,7 +36,13 @@ pub view IgnoreList() {
     @problem = none
   }
 
-  fn remove(passage: Text) {
+  // A removal can't be undone, so this doesn't count on the browser to know a double click.
+  fn remove(passage: Text, event: PointerEvent) {
+    click = Click { ms: event.time_stamp, x: event.client_x, y: event.client_y }
+    is_by_pointer = event.click_count > 0
+    if is_by_pointer and @last_removal is some(earlier) and click.repeats(earlier) { return }
+
+    @last_removal = click
     desk.unlist_passage(passage)
     @problem = none
   }
@@ -50,12 +69,13 @@ pub view IgnoreList() {
         </p>
       }
       <ul class="panel listed" aria-label="Listed passages">
-        for at, passage in desk.passages key at {
+        // A row goes with its passage, so that a second press can't reach the next one's button.
+        for at, passage in desk.passages key passage {
           <Row passage={passage} documents={desk.holder_counts[at]}>
             <button
               class="ghost icon small"
               aria-label="Remove passage {at + 1}"
-              on.click={remove(passage)}
+              on.click={remove(passage, event)}
             >
               <Icon name={icons.trash}/>
             </button>

@@ -34,6 +34,7 @@ test "the switch is there while passages are listed, is saved, and is turned on 
 
   tab.click("Remove passage 1")
   expect listed(tab) == ["Nobody wrote this", "In 0 documents"] and scores(tab) == "8 2 1"
+  wait(1s)
   tab.click("Remove passage 1")
   expect listed(tab) == [] and not tab.is_visible("Ignore passages")
 }
@@ -190,6 +191,21 @@ test "a double click removes just one passage, and a later click removes the nex
   wait(1s)
   click_in_place(tab)
   expect passages_left(tab) == ["City of Port Alder"]
+}
+
+test "a quick click on another row's button, or a key, removes that passage too" {
+  set_time_limit(120s)
+  tab = open_pile(["Mine"])
+  for passage in three_passages { ignore(tab, passage) }
+  tab.click("Remove passage 3")
+  tab.click("Remove passage 1")
+  expect passages_left(tab) == ["Not for public release"]
+
+  ignore(tab, "Sent from my phone")
+  for left in [1, 0] {
+    tab.press_in("Remove passage 1", "enter")
+    expect passages_left(tab).size == left
+  }
 }
 
 // What the tab has saved once it has the memos and three passages, and she has pressed the button.
