@@ -129,3 +129,37 @@ test "a file's document is the text that its author wrote, or else the file is r
 test "the button for files says that it takes emails too" {
   expect open_tab("/?show=documents").is_visible("Add text files or emails")
 }
+
+const xhtml_page = """
+  <?xml version="1.0" encoding="UTF-8"?>
+  <!DOCTYPE html PUBLIC "-//W3C//DTD XHTML 1.0 Strict//EN" "http://www.w3.org/TR/xhtml1/DTD/xhtml1-strict.dtd">
+  <html xmlns="http://www.w3.org/1999/xhtml"><body><p>Lunch is at noon on Friday.</p></body></html>
+  """
+
+fn drop_file(tab: BrowserTab, name: Str, contents: [u8]) {
+  tab.add_file(name, "", contents)
+  tab.drop_files(css(".drop-zone"), [name])
+}
+
+fn web_page_notice(name: Str) -> Text {
+  "Nothing was added. “{name}” is a web page, so copy its words and paste them."
+}
+
+test "a web page is refused by name, however it begins" {
+  set_time_limit(120s)
+  tab = open_tab("/?show=documents")
+  for (name, contents) in [
+    ("lunch.html", xhtml_page),
+    ("meta.HTM", `<meta charset="utf-8"><p>Lunch is at noon on Friday.</p>`),
+    (
+      "page.mht",
+      "MIME-Version: 1.0\nContent-Type: text/html\n\n<p>Lunch is at noon on Friday.</p>",
+    ),
+  ] {
+    drop_file(tab, name, contents)
+    expect tab.texts(css("form .alert")) == [web_page_notice(name)] and titles(tab).size == 24
+  }
+
+  drop_file(tab, "notes.html.txt", "The page began with <html> and nothing else.")
+  expect titles(tab) == ["1. notes.html.txt"]
+}
