@@ -163,3 +163,21 @@ test "a web page is refused by name, however it begins" {
   drop_file(tab, "notes.html.txt", "The page began with <html> and nothing else.")
   expect titles(tab) == ["1. notes.html.txt"]
 }
+
+test "a file that's named as a web page is refused whatever it holds, but a similar name isn't" {
+  set_time_limit(120s)
+  ending = each("html", "htm", "xhtml", "mht", "mhtml")
+  tab = open_tab("/?show=documents")
+  for spelled in [ending, ending.upper_ascii(), ending[..1].upper_ascii() + ending[1..]] {
+    for at, contents in [concat([""]), concat(["Just words"]), [255], List.filled(40_001, u8(97))] {
+      name = "mail.eml {at}.{spelled}"
+      drop_file(tab, name, contents)
+      expect tab.texts(css("form .alert")) == [web_page_notice(name)] and titles(tab).size == 24
+    }
+  }
+
+  for name in [ending, "a.{ending}.txt", "a.{ending}x", "a.s{ending}"] {
+    drop_file(tab, name, "Just words")
+    expect titles(tab).last()?.ends_with(". {name}") == true
+  }
+}
