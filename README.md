@@ -13,7 +13,7 @@ It's written in Stet, whose pages are experimental. It has only been tried in Ch
 
 - **Results** opens on 24 made-up memos. It shows the near duplicates, missed pairs and false leads, what thinning would set aside (where she can choose which version stays), the odds that your settings give, and a table of every pair to search or download. A cluster of more than 8 documents shows its counts of near duplicates, missed pairs and false leads in place of threads, and opens to a table of those pairs.
 - **Follow a pair** takes any two documents through four stages: phrases, signatures, buckets and the exact check, which highlights the passages that differ. It counts those differences, and Previous and Next bring each into view on both sides, going round at the ends. Click a bucket's number to see the scrambling that it came from, and a phrase there to find it in the text.
-- **Documents** takes your own samples, as text files, as .eml files or as a paste with a line of `---` between them. Any file but an email has to be plain UTF-8 text, so UTF-16, RTF, PDF and HTML are refused. It also has the list of passages to ignore.
+- **Documents** takes your own samples, as text files, as .eml files or as a paste with a line of `---` between them. Any file but an email has to be plain UTF-8 text, so UTF-16, RTF and PDF are refused. So is any file whose name ends in .html, .htm, .xhtml, .mht or .mhtml, in any capitals, whatever it holds. It also has the list of passages to ignore.
 - **The settings** stay beside every screen. "Scramble again" shows how much of a result was luck.
 - **Notices** make one row at the foot of the window, newest first, which scrolls sideways. They never cover the settings on a wide screen. On a narrow one, the settings scroll under that row as the rest of the page does.
 
@@ -73,6 +73,7 @@ Work that isn't saved isn't dropped without a question. Escape, Back and a reloa
 
 - Symbols aren't wording, so `>5` matches `<5` in every count, and only the exact check warns of it. Brackets around a figure are punctuation, and get no warning. So `(500)` matches `500`, and only "Compare every character" shows the difference. The same goes for a dash that isn't a minus as defined above, as in `- 500`, `-US$500` and `温度-5`.
 - Highlights may split an added sentence, where the texts differ elsewhere too. They mark the fewest words, which needn't be the edit that was made. So in a table, the figures between a long cut and a change that's close to it may be matched with some in the cut, which gives more differences and can leave the new figure unmarked.
+- HTML under another name may get through, and is then compared with its markup. It's refused only if it begins with `<!doctype html` or `<html`.
 - Two emails with the same body are exact copies, whatever is attached, and thinning sets one aside. Only their titles say that there were attachments.
 - A passage has to match word for word, so one that's reworded or badly scanned isn't ignored. Only whole paragraphs are suggested, so a footer with no blank line above it has to be pasted in.
 - Undo is offered for ten seconds after a document's removal, even after "Remove all". A saved edit can't be undone, and nor can a passage's removal.
@@ -125,7 +126,7 @@ The clusters, which paragraphs are suggested, and asking before work is lost are
 - **Highlights** mark as few words as possible, on drawn pairs of up to 1,200 words. On long drawn tables of figures, one run that's added or dropped is 1 difference, and a few cuts and changes that are far apart are that many.
 - **The warning about symbols** is compared with a plain model, on drawn pairs that differ in their words, symbols, punctuation and ignored passages.
 - **Suggestions** are compared with a plain model, on drawn piles and lists with many ties.
-- **A paste** is read as it looks, on drawn pastes with spaces and invisible characters around the dashes. **A file** is tried in nine formats.
+- **A paste** is read as it looks, on drawn pastes with spaces and invisible characters around the dashes. **A file** is tried in nine formats, and under each of a web page's names.
 - **model.tests** is a plain version of the whole method, which shares no logic with the page. Signatures, outcomes, thinning and clusters are compared with it on drawn piles and settings, and all but clusters with drawn passages too. Thinning is also compared with drawn choices.
 - **The page** is compared with that model on 16 drawn piles of up to 8 documents: the results and their download, the four stages of a pair, and removing, editing and undoing. The results and the stages are also compared with passages ignored, and the results again with the switch off. The thinning list is compared after each of three choices. Raise `page_seeds` for a longer search.
 

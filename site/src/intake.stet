@@ -91,6 +91,7 @@ action add_files(files: List<File>) {
 // A huge file is refused before it's read.
 fn sample_of(file: File) -> Sample fails Unfit {
   name = Files.name(file)
+  if samples.is_web_page(name) { fail Unfit.web_page }
   if mail.is_email(name) {
     if Files.size(file) > max_email_bytes { fail Unfit.email_too_large }
     return mail.to_sample(name, await Files.read_bytes(file) else fail Unfit.undecodable)

@@ -10,6 +10,8 @@ pub const max_email_bytes = 10_000_000
 // How a file of RTF, PDF or HTML begins, in lower case.
 const markup_starts: List<Text> = [`{\rtf`, "%pdf-", "<!doctype html", "<html"]
 
+const web_page_endings: List<Text> = [".html", ".htm", ".xhtml", ".mht", ".mhtml"]
+
 const memo_file: Str = embed "memos.txt"
 
 // In the file, a memo's first line is its title, which isn't part of its text.
@@ -27,6 +29,7 @@ pub fn from_paste(pasted: Str) -> List<Sample> {
 pub type Unfit =
   | too_long
   | not_plain_text
+  | web_page
   | email_too_large
   | no_plain_body
   | partly_html
@@ -37,11 +40,17 @@ pub fn Unfit.explain(self, name: Str) -> Text {
   match self {
     :too_long => Refusal.too_long(name).explain()
     :not_plain_text => "“{name}” isn't plain UTF-8 text, {advice}"
+    :web_page => "“{name}” is a web page, {advice}"
     :email_too_large => "“{name}” is over {max_email_bytes / 1_000_000} MB, {advice}"
     :no_plain_body => "“{name}” has no plain-text body, {advice}"
     :partly_html => "“{name}” has part of its message only in HTML, {advice}"
     :undecodable => "“{name}” has a body that can't be decoded, {advice}"
   }
+}
+
+// A page may begin in any number of ways, so its name is the surer sign.
+pub fn is_web_page(file_name: Str) -> Bool {
+  web_page_endings.any(ending => file_name.lower_ascii().ends_with(ending))
 }
 
 // Refuses a file that reads as UTF-8 but isn't plain text. Formatting codes would count as
