@@ -34,10 +34,9 @@ A disclaimer or a footer can make different documents look alike, so she can lis
 
 ## Choosing which version stays
 
-**A question for the owner.** The ticket says that a chosen document takes over all the copies of the one that was kept in its place. But two copies of one document needn't be near duplicates of each other, and thinning must never set a document aside unless a near duplicate of it stays. That rule was kept. So a copy that falls short of the threshold with the chosen document, or makes a missed pair with it, stays unless it's a near duplicate of another that's kept. In the made-up memos, keep 2 instead and then 1 instead: 3 was set aside for 2, but now stays, since 1 and 3 are a missed pair. Should such a copy go anyway? She could then lose text that's in nothing she keeps.
-
 - **"Keep this one instead"**, on each row of the thinning list, makes that document her newest choice. It stays, and all its near duplicates are set aside for it, even ones that are added later.
 - **Thinning** goes through her choices, newest first, and then the other documents in the pile's order. Each one stays unless it's a near duplicate of one that has stayed, and its row names the first of those. So with no choices, the earliest version stays.
+- **A copy that falls short** of the threshold with a chosen document, or makes a missed pair with it, stays unless it's a near duplicate of another that's kept. In the made-up memos, keep 2 instead and then 1 instead: 3 was set aside for 2, but now stays, since 1 and 3 are a missed pair.
 - **The rows** are in the pile's order. One that names a chosen document says "(your choice)", and "What's different" shows the kept document as A.
 - **A choice lasts** through a reload, an edit, and any change to the settings or the passages. One that a newer choice overrules, or whose document is too short, waits and counts again when it can.
 - **Removing a document** drops its choice, as does replacing the made-up memos. Undo doesn't bring the choice back, and a new document that takes the number isn't chosen.
@@ -75,6 +74,8 @@ Work that isn't saved isn't dropped without a question. Escape, Back and a reloa
 - Highlights may split an added sentence, where the texts differ elsewhere too. They mark the fewest words, which needn't be the edit that was made. So in a table, the figures between a long cut and a change that's close to it may be matched with some in the cut, which gives more differences and can leave the new figure unmarked.
 - HTML under another name may get through, and is then compared with its markup. It's refused only if it begins with `<!doctype html` or `<html`.
 - Two emails with the same body are exact copies, whatever is attached, and thinning sets one aside. Only their titles say that there were attachments.
+- An email's stock plain text, such as "This message needs an HTML viewer.", or one that's cut short, is taken as its body.
+- A suggestion counts only the documents that have it as a whole paragraph. Once it's listed, it's ignored in the others that have it too.
 - A passage has to match word for word, so one that's reworded or badly scanned isn't ignored. Only whole paragraphs are suggested, so a footer with no blank line above it has to be pasted in.
 - Undo is offered for ten seconds after a document's removal, even after "Remove all". A saved edit can't be undone, and nor can a passage's removal.
 - Undo keeps the removed documents' order. So if a new document has taken one's number, those that come back after it may move up a number too.
