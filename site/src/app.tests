@@ -2,17 +2,15 @@
 import json
 import test_tabs { BrowserTab, css, open_blank_tab, open_tab, role, wait }
 import unicode
-import ./helpers { ignore, open_pile }
+import ./helpers { add_documents, edit_text, ignore, open_pile, paste_box, score_headings }
 import ./settings { Settings }
 
 with test_tabs
 
-fn scores(tab: BrowserTab) -> List<Text> { tab.texts(css(".score h3")) }
-
 test "the first screen scores the buckets on the made-up memos" {
   tab = open_tab("/")
   expect tab.is_visible("The buckets picked 9 of 231 pairs for a closer look")
-  expect scores(tab) == ["8 Near duplicates", "2 Missed pairs", "1 False lead"]
+  expect score_headings(tab) == ["8 Near duplicates", "2 Missed pairs", "1 False lead"]
 }
 
 test "each setting changes the scores" {
@@ -34,9 +32,9 @@ test "another draw changes the luck, and the settings outlast a reload until the
   expect tab.is_disabled("Reset the settings")
   tab.click("Scramble again")
   tab.reload()
-  expect scores(tab) == ["8 Near duplicates", "2 Missed pairs", "3 False leads"]
+  expect score_headings(tab) == ["8 Near duplicates", "2 Missed pairs", "3 False leads"]
   tab.click("Reset the settings")
-  expect scores(tab) == ["8 Near duplicates", "2 Missed pairs", "1 False lead"]
+  expect score_headings(tab) == ["8 Near duplicates", "2 Missed pairs", "1 False lead"]
 }
 
 test "the documents that are too short are listed, and depend on the phrase length" {
@@ -49,11 +47,9 @@ test "the documents that are too short are listed, and depend on the phrase leng
 }
 
 test "with too few documents to compare, the results ask for more" {
-  tab = open_tab("/?show=documents")
-  tab.type("Paste documents, with a line of --- between them", "One is not enough\n---\nNo")
-  tab.click("Add 2 documents")
+  tab = open_pile(["One is not enough", "No"])
   tab.click("Results")
-  expect scores(tab) == [] and tab.texts(css(".too-short b")) == ["2. No"]
+  expect score_headings(tab) == [] and tab.texts(css(".too-short b")) == ["2. No"]
   tab.click("Add documents")
   expect tab.is_visible("2 documents in the pile")
 }
@@ -73,12 +69,7 @@ test "every screen keeps up when longer phrases leave fewer documents to compare
   set_time_limit(120s)
   (screen, stage) =
     each(("results", "phrases"), ("pair", "phrases"), ("pair", "signatures"), ("pair", "buckets"))
-  tab = open_tab("/?show=documents")
-  tab.paste(
-    "Paste documents, with a line of --- between them",
-    "a b c\n---\na b c\n---\nd e f g h\n---\nd e f g h",
-  )
-  tab.click("Add 4 documents")
+  tab = open_pile(["a b c", "a b c", "d e f g h", "d e f g h"])
   tab.visit("/?a=3&b=4&show={screen}&stage={stage}")
   for length in ["5", "6", "1"] { tab.type("Words in a phrase", length) }
   for bands in ["24", "1"] { tab.type("Bands", bands) }
@@ -88,10 +79,9 @@ test "every screen keeps up when longer phrases leave fewer documents to compare
 test "documents can still be compared when the browser has no room to save them" {
   tab = open_tab("/?show=documents")
   tab.set_storage_full(true)
-  tab.paste("Paste documents, with a line of --- between them", "a b c\n---\na b c")
-  tab.click("Add 2 documents")
+  add_documents(tab, ["a b c", "a b c"])
   tab.click("Results")
-  expect scores(tab) == ["1 Near duplicate", "0 Missed pairs", "0 False leads"]
+  expect score_headings(tab) == ["1 Near duplicate", "0 Missed pairs", "0 False leads"]
 }
 
 test "no screen is wider than a phone" {
@@ -129,30 +119,23 @@ type Work = paste | added_paste | unsaved_pile | undo | undo_without_room | save
 test "a reload asks first, on any screen, just when it would lose something of hers" {
   set_time_limit(120s)
   (work, screen) = (each(Work.all), each("Follow a pair", "Documents"))
-  box = "Paste documents, with a line of --- between them"
   tab = open_tab("/?show=documents")
   match work {
-    :paste => tab.paste(box, "Mine")
+    :paste => tab.paste(paste_box, "Mine")
     :added_paste | :unsaved_pile => {
       tab.set_storage_full(work == :unsaved_pile)
-      tab.paste(box, "Mine")
-      tab.click("Add 1 document")
+      add_documents(tab, ["Mine"])
     }
     :undo | :undo_without_room => {
       tab.click("Remove all")
-      tab.paste(box, "Mine\n---\n".repeat(77))
-      tab.click("Add 77 documents")
+      add_documents(tab, List.filled(77, "Mine"))
       tab.click("Undo")
       if work == :undo {
         tab.click("Remove 77. Mine")
         tab.click("Try again")
       }
     }
-    :saved_edit => {
-      tab.click("Edit 24. Margin note")
-      tab.type("Text", "Mine")
-      tab.click("Save")
-    }
+    :saved_edit => edit_text(tab, "24. Margin note", "Mine")
   }
 
   tab.click(screen)
@@ -213,8 +196,7 @@ test "a notice that asks for room doesn't hide the last document" {
   tab = open_tab("/?show=documents")
   tab.resize(each(1280, 390), 760)
   tab.click("Remove all")
-  tab.paste("Paste documents, with a line of --- between them", "Mine\n---\n".repeat(77))
-  tab.click("Add 77 documents")
+  add_documents(tab, List.filled(77, "Mine"))
   tab.click("Undo")
   tab.scroll_by(css(".shelf h2"), 0.0, 90_000.0)
   wait(500ms)
@@ -244,7 +226,7 @@ test "every count of 1,000 or more has its comma, on every screen" {
   tab.visit("/?show=documents")
   texts =
     [lettered(0, 2200), lettered(1100, 2200)] + List.filled_by(45, n => lettered(4000 + 3 * n, 3))
-  tab.paste("Paste documents, with a line of --- between them", texts.join("\n---\n"))
+  tab.paste(paste_box, texts.join("\n---\n"))
   var found = List<Text>()
   for step in [
     "Add 47 documents", "Results", "Outcome", "Follow a pair", "Next: Signatures", "Next: Buckets",

@@ -29,9 +29,7 @@ test "a thread runs between its own two documents, and leads to their pair" {
 }
 
 test "a crowded cluster has every thread, but no labels" {
-  tab = open_tab("/?show=documents")
-  tab.paste("Paste documents, with a line of --- between them", "the same words\n---\n".repeat(6))
-  tab.click("Add 6 documents")
+  tab = open_pile(List.filled(6, "the same words"))
   tab.click("Results")
   expect (tab.count(css(".cluster path")), tab.count(css(".cluster text"))) == (15, 0)
 }

@@ -1,5 +1,6 @@
 // The figures for the made-up memos were worked out by a separate program, written in Python.
 import test_tabs { BrowserTab, css, open_tab }
+import ./helpers { open_pile }
 
 with test_tabs
 
@@ -58,9 +59,7 @@ test "a slim chance is told apart from none at all" {
 }
 
 test "a full bucket names its first few documents, and counts the rest" {
-  tab = open_tab("/?show=documents")
-  tab.paste("Paste documents, with a line of --- between them", "the same words\n---\n".repeat(13))
-  tab.click("Add 13 documents")
+  tab = open_pile(List.filled(13, "the same words"))
   tab.visit("/?show=pair&a=2&b=5&stage=buckets")
   expect contents(tab, 1) == ["A B 1 3 4 6 7 8 9 10 +3"]
 }

@@ -1,6 +1,6 @@
 import random
 import test_tabs { BrowserTab, css, open_tab }
-import ./helpers { add_documents, ignore, open_pile }
+import ./helpers { add_documents, edit_text, ignore, open_pile }
 import ./words { wording }
 
 with test_tabs
@@ -36,9 +36,7 @@ test "identical wording has no highlights, until every character is compared" {
 }
 
 fn open_exact_check(first: Str, second: Str) -> BrowserTab {
-  tab = open_tab("/?show=documents")
-  tab.paste("Paste documents, with a line of --- between them", "{first}\n---\n{second}")
-  tab.click("Add 2 documents")
+  tab = open_pile([first, second])
   tab.visit("/?show=pair&a=1&b=2&stage=exact")
   tab
 }
@@ -202,19 +200,11 @@ test "the count of differences follows the switch, and there's nothing to step t
   tab.click("Ignore passages")
   expect tab.texts(css(".stepper b")) == ["1 difference"] and tab.count(css(".current")) == 0
 
-  tab.click("Edit B")
-  tab.type("Text", "One two three four five")
-  tab.click("Save")
+  edit_text(tab, "B", "One two three four five")
   expect tab.count(css(".stepper")) == 0
 }
 
 const symbol_warning = "Symbols differ too, and may not be highlighted."
-
-fn edit_text(tab: BrowserTab, letter: Str, text: Str) {
-  tab.click("Edit {letter}")
-  tab.type("Text", text)
-  tab.click("Save")
-}
 
 test "a changed sign gets a warning when a word differs too" {
   tab = open_exact_check(

@@ -1,5 +1,6 @@
 // The figures for the made-up memos were worked out by a separate program, written in Python.
 import test_tabs { BrowserTab, css, open_tab }
+import ./helpers { edit_text }
 
 with test_tabs
 
@@ -73,9 +74,7 @@ test "a document can be edited in the middle of following it, and the pile's sco
   tab.click("Edit A")
   original = tab.value("Text")
   tab.click("Cancel")
-  tab.click("Edit B")
-  tab.type("Text", original)
-  tab.click("Save")
+  edit_text(tab, "B", original)
   expect tab.texts(css(".estimate b")) == ["The signatures agree in 24 of 24 places (100%)."]
   expect tab.texts(css(".running b")) == ["9", "1", "1"]
 }

@@ -1,4 +1,4 @@
-import test_tabs { BrowserTab, open_tab }
+import test_tabs { BrowserTab, css, open_tab }
 import ./corpus { Corpus }
 import ./documents { Document }
 import ./matching { Pattern }
@@ -27,6 +27,8 @@ pub fn trace_of(first: Str, second: Str, length: PhraseLength, ignoring: List<Te
   Trace.of(report_of([first, second], Settings { phrase_length: length }, ignoring: ignoring), 0, 1)
 }
 
+pub const paste_box = "Paste documents, with a line of --- between them"
+
 // Opens Documents, with these in place of the memos.
 pub fn open_pile(texts: [Text]) -> BrowserTab {
   tab = open_tab("/?show=documents")
@@ -35,14 +37,45 @@ pub fn open_pile(texts: [Text]) -> BrowserTab {
 }
 
 pub fn add_documents(tab: BrowserTab, texts: [Text]) {
-  tab.paste("Paste documents, with a line of --- between them", texts.join("\n---\n"))
+  tab.paste(paste_box, texts.join("\n---\n"))
   tab.click("Add {texts.size.with_noun("document", "documents")}")
+}
+
+pub data Dropped { name: Text, contents: List<u8>, content_type: Text }
+
+pub fn file_of(name: Str, contents: [u8], content_type: Str = "") -> Dropped {
+  Dropped { name, contents, content_type }
+}
+
+// Opens Documents, and drops these files on it.
+pub fn open_files(files: [Dropped]) -> BrowserTab {
+  tab = open_tab("/?show=documents")
+  drop_files(tab, files)
+  tab
+}
+
+pub fn drop_files(tab: BrowserTab, files: [Dropped]) {
+  for file in files { tab.add_file(file.name, file.content_type, file.contents) }
+  tab.drop_files(css(".drop-zone"), files.map(file => file.name))
+}
+
+// `name` is the one on a document's card, or its letter in a followed pair.
+pub fn edit_text(tab: BrowserTab, name: Str, text: Str) {
+  tab.click("Edit {name}")
+  tab.type("Text", text)
+  tab.click("Save")
 }
 
 pub fn ignore(tab: BrowserTab, passage: Str) {
   tab.paste("Paste a passage", passage)
   tab.click("Ignore this passage")
 }
+
+pub fn titles(tab: BrowserTab) -> List<Text> { tab.texts(css(".cards h3")) }
+
+pub fn form_alerts(tab: BrowserTab) -> List<Text> { tab.texts(css("form .alert")) }
+
+pub fn score_headings(tab: BrowserTab) -> List<Text> { tab.texts(css(".score h3")) }
 
 // With so few words to choose from, generated texts often overlap.
 pub type Token = red | tape | fee

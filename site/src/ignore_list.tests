@@ -1,5 +1,5 @@
 import test_tabs { BrowserTab, TabStorageArea, css, open_tab, wait }
-import ./helpers { add_documents, ignore, open_pile }
+import ./helpers { add_documents, edit_text, ignore, open_pile }
 import ./words { wording }
 
 with test_tabs
@@ -8,7 +8,7 @@ fn listed(tab: BrowserTab) -> List<Text> { tab.texts(css(".listed :is(p, small)"
 
 fn suggested(tab: BrowserTab) -> List<Text> { tab.texts(css(".suggested :is(p, small)")) }
 
-fn scores(tab: BrowserTab) -> Text { tab.texts(css(".running b")).join(" ") }
+fn running_scores(tab: BrowserTab) -> Text { tab.texts(css(".running b")).join(" ") }
 
 const disclaimer = "This message and any files sent with it are confidential and meant only for the person named above."
 
@@ -16,12 +16,12 @@ test "the switch is there while passages are listed, is saved, and is turned on 
   tab = open_tab("/?show=documents")
   expect listed(tab) == [] and not tab.is_visible("Ignore passages")
   ignore(tab, " {disclaimer}\n")
-  expect tab.is_checked("Ignore passages") and scores(tab) == "8 2 0"
+  expect tab.is_checked("Ignore passages") and running_scores(tab) == "8 2 0"
   expect tab.value("Paste a passage") == ""
 
   tab.click("Ignore passages")
   tab.reload()
-  expect not tab.is_checked("Ignore passages") and scores(tab) == "8 2 1"
+  expect not tab.is_checked("Ignore passages") and running_scores(tab) == "8 2 1"
   expect listed(tab) == [disclaimer, "In 3 documents"]
   expect tab.is_visible("“Ignore passages” is off in the settings, so these still count.")
 
@@ -33,7 +33,7 @@ test "the switch is there while passages are listed, is saved, and is turned on 
   expect listed(tab) == [disclaimer, "In 3 documents", "Nobody wrote this", "In 0 documents"]
 
   tab.click("Remove passage 1")
-  expect listed(tab) == ["Nobody wrote this", "In 0 documents"] and scores(tab) == "8 2 1"
+  expect listed(tab) == ["Nobody wrote this", "In 0 documents"] and running_scores(tab) == "8 2 1"
   wait(1s)
   tab.click("Remove passage 1")
   expect listed(tab) == [] and not tab.is_visible("Ignore passages")
@@ -48,9 +48,7 @@ test "the list outlasts Remove all and a reset, and applies to what's added or e
   add_documents(tab, ["One two three four. Sent from my phone.", "Mine"])
   expect listed(tab) == ["Sent from my phone", "In 1 document"]
 
-  tab.click("Edit 2. Mine")
-  tab.type("Text", "Sent from my phone. Sent from my phone.")
-  tab.click("Save")
+  edit_text(tab, "2. Mine", "Sent from my phone. Sent from my phone.")
   expect listed(tab) == ["Sent from my phone", "In 2 documents"]
   expect tab.texts(css(".cards small")) == ["2 phrases", "Too short to compare"]
 
@@ -115,7 +113,7 @@ test "a reload asks first, on any screen, if a passage is half typed or couldn't
   tab.paste("Paste a passage", disclaimer)
   if is_added { tab.click("Ignore this passage") }
   tab.click("Follow a pair")
-  expect scores(tab) == if is_added { "8 2 0" } else { "8 2 1" }
+  expect running_scores(tab) == if is_added { "8 2 0" } else { "8 2 1" }
   tab.reload()
   expect tab.browser_messages() == if is_added and has_room { [] } else { ["Leave site?"] }
 }
@@ -128,13 +126,13 @@ test "the memos suggest their disclaimer, and ignoring it clears the false lead"
   first = suggested(tab)[0]
   expect first.starts_with(disclaimer) and wording(first).size == 51
   expect suggested(tab)[1..] == ["In 3 documents", heading, "In 3 documents"]
-  expect listed(tab) == [] and scores(tab) == "8 2 1"
+  expect listed(tab) == [] and running_scores(tab) == "8 2 1"
 
   tab.click("Ignore suggestion 1")
   expect listed(tab) == [first, "In 3 documents"] and suggested(tab) == [heading, "In 3 documents"]
   tab.click("Results")
   expect tab.texts(css(".ignored")) == ["153 words are ignored in 3 documents. See the list"]
-  expect tab.is_visible("See 1 suggested passage to ignore") and scores(tab) == "8 2 0"
+  expect tab.is_visible("See 1 suggested passage to ignore") and running_scores(tab) == "8 2 0"
 
   tab.visit("/?show=pair&a=11&b=12&stage=exact")
   expect tab.texts(css(".verdict, .tally b, .nothing-ignored b"))

@@ -1,10 +1,7 @@
 import test_tabs { BrowserTab, css, open_tab }
+import ./helpers { drop_files, file_of, form_alerts, open_files, paste_box, titles }
 
 with test_tabs
-
-const paste_box = "Paste documents, with a line of --- between them"
-
-fn titles(tab: BrowserTab) -> List<Text> { tab.texts(css(".cards h3")) }
 
 test "a paste replaces the made-up memos, and outlasts a reload" {
   tab = open_tab("/")
@@ -55,16 +52,16 @@ test "a paste that's refused stays in the box, and the memos stay in the pile" {
   too_many = "memo\n---\n".repeat(101)
   tab.paste(paste_box, too_many)
   tab.click("Add 101 documents")
-  expect tab.texts(css("form .alert"))
+  expect form_alerts(tab)
     == ["Nothing was added. The page compares up to 100 documents, and has room for 100 more."]
   expect tab.value(paste_box) == too_many and titles(tab).size == 24
 }
 
 test "each dropped file is one document, named after the file" {
-  tab = open_tab("/?show=documents")
-  tab.add_file("a.txt", "text/plain", "one two\n---\nthree four".bytes)
-  tab.add_file("b.txt", "text/plain", "five".bytes)
-  tab.drop_files(css(".drop-zone"), ["a.txt", "b.txt"])
+  tab = open_files([
+    file_of("a.txt", "one two\n---\nthree four", content_type: "text/plain"),
+    file_of("b.txt", "five", content_type: "text/plain"),
+  ])
   expect titles(tab) == ["1. a.txt", "2. b.txt"]
 }
 
@@ -74,11 +71,11 @@ test "a file that's too long, or isn't text, is refused by name" {
     (List.filled(4, u8(255)), "isn't plain UTF-8 text, so copy its words and paste them."),
   )
 
-  tab = open_tab("/?show=documents")
-  tab.add_file("good.txt", "text/plain", "one two three".bytes)
-  tab.add_file("bad.pdf", "application/pdf", bytes)
-  tab.drop_files(css(".drop-zone"), ["good.txt", "bad.pdf"])
-  expect tab.texts(css("form .alert")) == ["Nothing was added. “bad.pdf” {reason}"]
+  tab = open_files([
+    file_of("good.txt", "one two three", content_type: "text/plain"),
+    file_of("bad.pdf", bytes, content_type: "application/pdf"),
+  ])
+  expect form_alerts(tab) == ["Nothing was added. “bad.pdf” {reason}"]
   expect titles(tab).size == 24
 }
 
@@ -88,10 +85,8 @@ test "a file in UTF-16 or RTF isn't taken for plain text" {
     concat([`{\rtf1\ansi{\fonttbl\f0\fswiss Helvetica;}\f0\fs24 Shred the boxes}`]),
   )
 
-  tab = open_tab("/?show=documents")
-  tab.add_file("memo", "text/plain", bytes)
-  tab.drop_files(css(".drop-zone"), ["memo"])
-  expect tab.texts(css("form .alert"))
+  tab = open_files([file_of("memo", bytes, content_type: "text/plain")])
+  expect form_alerts(tab)
     == ["Nothing was added. “memo” isn't plain UTF-8 text, so copy its words and paste them."]
 }
 
@@ -116,9 +111,7 @@ test "a file's document is the text that its author wrote, or else the file is r
   format = each(Format.all)
   text = each("Shred the boxes", "Мост закрыт", `Send it as %PDF-1.4, not <html> or {\rtf1}`)
 
-  tab = open_tab("/?show=documents")
-  tab.add_file("memo", "text/plain", saved_as(format, text))
-  tab.drop_files(css(".drop-zone"), ["memo"])
+  tab = open_files([file_of("memo", saved_as(format, text), content_type: "text/plain")])
   if format is :utf8 | :marked_utf8 {
     expect tab.texts(css(".cards p")) == [text]
   } else {
@@ -136,11 +129,6 @@ const xhtml_page = """
   <html xmlns="http://www.w3.org/1999/xhtml"><body><p>Lunch is at noon on Friday.</p></body></html>
   """
 
-fn drop_file(tab: BrowserTab, name: Str, contents: [u8]) {
-  tab.add_file(name, "", contents)
-  tab.drop_files(css(".drop-zone"), [name])
-}
-
 fn web_page_notice(name: Str) -> Text {
   "Nothing was added. “{name}” is a web page, so copy its words and paste them."
 }
@@ -156,11 +144,11 @@ test "a web page is refused by name, however it begins" {
       "MIME-Version: 1.0\nContent-Type: text/html\n\n<p>Lunch is at noon on Friday.</p>",
     ),
   ] {
-    drop_file(tab, name, contents)
-    expect tab.texts(css("form .alert")) == [web_page_notice(name)] and titles(tab).size == 24
+    drop_files(tab, [file_of(name, contents)])
+    expect form_alerts(tab) == [web_page_notice(name)] and titles(tab).size == 24
   }
 
-  drop_file(tab, "notes.html.txt", "The page began with <html> and nothing else.")
+  drop_files(tab, [file_of("notes.html.txt", "The page began with <html> and nothing else.")])
   expect titles(tab) == ["1. notes.html.txt"]
 }
 
@@ -171,13 +159,13 @@ test "a file that's named as a web page is refused whatever it holds, but a simi
   for spelled in [ending, ending.upper_ascii(), ending[..1].upper_ascii() + ending[1..]] {
     for at, contents in [concat([""]), concat(["Just words"]), [255], List.filled(40_001, u8(97))] {
       name = "mail.eml {at}.{spelled}"
-      drop_file(tab, name, contents)
-      expect tab.texts(css("form .alert")) == [web_page_notice(name)] and titles(tab).size == 24
+      drop_files(tab, [file_of(name, contents)])
+      expect form_alerts(tab) == [web_page_notice(name)] and titles(tab).size == 24
     }
   }
 
   for name in [ending, "a.{ending}.txt", "a.{ending}x", "a.s{ending}"] {
-    drop_file(tab, name, "Just words")
+    drop_files(tab, [file_of(name, "Just words")])
     expect titles(tab).last()?.ends_with(". {name}") == true
   }
 }

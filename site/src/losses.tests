@@ -1,5 +1,5 @@
 import test_tabs { BrowserTab, css, open_tab }
-import ./helpers { add_documents, ignore, open_pile }
+import ./helpers { add_documents, edit_text, ignore, open_pile, score_headings, titles }
 
 with test_tabs
 
@@ -24,12 +24,7 @@ test "a document that would go leads to the change that would be lost" {
 }
 
 test "a changed symbol isn't passed off as an exact copy" {
-  tab = open_tab("/?show=documents")
-  tab.paste(
-    "Paste documents, with a line of --- between them",
-    "Profit was $500\n---\nProfit was $500\n---\nProfit was >$500",
-  )
-  tab.click("Add 3 documents")
+  tab = open_pile(["Profit was $500", "Profit was $500", "Profit was >$500"])
   tab.click("Results")
   expect tab.texts(css(".losses li > :is(a, span)")) == ["Exact copy", "What's different"]
   tab.click("What's different in 3. Profit was >$500")
@@ -64,7 +59,7 @@ test "she keeps the amended contract instead, and only thinning changes" {
   expect tab.is_visible("Thinning would set aside 6 of 24 documents")
   expect rows(tab) == "2 for 1, 6 for 7*, 9 for 8, 14 for 13, 15 for 13, 17 for 16"
   expect tab.is_visible("keeping 7. Paving contract, amended (your choice)")
-  expect tab.texts(css(".score h3")) == ["8 Near duplicates", "2 Missed pairs", "1 False lead"]
+  expect score_headings(tab) == ["8 Near duplicates", "2 Missed pairs", "1 False lead"]
   tab.press_in("Download as CSV", "enter")
   expect tab.downloads()[1].text() == tab.downloads()[0].text()
 
@@ -120,9 +115,7 @@ test "a choice outlasts an edit, but not a removal that's undone" {
   expect rows(tab) == "1 for 2*"
 
   tab.click("Documents")
-  tab.click(css("button[aria-label^='Edit 2. ']"))
-  tab.type("Text", whole.replace("June", "July"))
-  tab.click("Save")
+  edit_text(tab, titles(tab)[1], whole.replace("June", "July"))
   tab.click("Results")
   expect (shared_phrases(tab), rows(tab)) == ("12 of 21", "1 for 2*")
 

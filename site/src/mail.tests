@@ -1,7 +1,8 @@
 import codec
-import json { Json }
-import test_tabs { BrowserTab, css, open_tab }
-import ./documents { Document }
+import json
+import test_tabs { BrowserTab, css }
+import ./helpers { Dropped, file_of, form_alerts, open_files, titles }
+import ./model { SavedPile }
 import ./words
 
 const envelope = """
@@ -28,24 +29,17 @@ fn multipart(kind: Str, parts: List<Text>) -> Text {
   "Content-Type: multipart/{kind};\n boundary=\"={kind}\"\n\nThis is MIME.\n{body}--={kind}--\n"
 }
 
-fn open_with(files: List<(Text, Text)>) -> BrowserTab {
-  tab = open_tab("/?show=documents")
-  for (name, contents) in files { tab.add_file(name, "", contents.bytes) }
-  tab.drop_files(css(".drop-zone"), files.map(file => file.0))
-  tab
-}
-
 fn shares(tab: BrowserTab) -> List<Text> {
   tab.click("Results")
   tab.texts(css(".pair-table tbody td:nth-child(3)"))
 }
 
 test "unrelated emails aren't paired by their headers" with test_tabs {
-  tab = open_with([
-    ("lunch.eml", "{envelope}Subject: Lunch\n\nLunch is at noon on Friday.\n"),
-    ("SPAN.EML", "{envelope}Subject: Span\n\nClose the north span today.\n"),
+  tab = open_files([
+    file_of("lunch.eml", "{envelope}Subject: Lunch\n\nLunch is at noon on Friday.\n"),
+    file_of("SPAN.EML", "{envelope}Subject: Span\n\nClose the north span today.\n"),
   ])
-  expect tab.texts(css(".cards h3")) == ["1. lunch.eml", "2. SPAN.EML"]
+  expect titles(tab) == ["1. lunch.eml", "2. SPAN.EML"]
   expect shares(tab) == ["0 of 7"]
   expect tab.is_visible("Thinning would set aside 0 of 2 documents")
 }
@@ -64,10 +58,10 @@ test "an encoded body matches a text file of the same words" with test_tabs {
     The mayor=92s office clo=
     sed the bridge.
     """
-  tab = open_with([
-    ("a.eml", envelope + in_base64),
-    ("b.eml", envelope + quoted),
-    ("c.txt", sentence),
+  tab = open_files([
+    file_of("a.eml", envelope + in_base64),
+    file_of("b.eml", envelope + quoted),
+    file_of("c.txt", sentence),
   ])
   expect tab.texts(css(".cards p")) == [sentence, sentence, sentence]
   expect shares(tab) == ["4 of 4", "4 of 4", "4 of 4"]
@@ -78,11 +72,11 @@ test "the HTML version and a large attachment are left out, and the title says s
   versions =
     multipart("alternative", [text_part("plain", sentence), text_part("html", "<p>{sentence}</p>")])
   pdf = base64_part("application/pdf; name=report.pdf", "%PDF-1.4\n\0".repeat(200_000))
-  tab = open_with([
-    ("report.eml", envelope + multipart("mixed", [versions, pdf])),
-    ("c.txt", sentence),
+  tab = open_files([
+    file_of("report.eml", envelope + multipart("mixed", [versions, pdf])),
+    file_of("c.txt", sentence),
   ])
-  expect tab.texts(css(".cards h3")) == ["1. report.eml (1 attachment not compared)", "2. c.txt"]
+  expect titles(tab) == ["1. report.eml (1 attachment not compared)", "2. c.txt"]
   expect shares(tab) == ["4 of 4"]
 }
 
@@ -103,9 +97,9 @@ test "an email that can't be compared is refused by name, and nothing is added" 
     ),
   )
 
-  tab = open_with([("c.txt", sentence), ("news.eml", envelope + part)])
-  expect tab.texts(css("form .alert")) == ["Nothing was added. “news.eml” {reason}"]
-  expect tab.count(css(".cards h3")) == 24
+  tab = open_files([file_of("c.txt", sentence), file_of("news.eml", envelope + part)])
+  expect form_alerts(tab) == ["Nothing was added. “news.eml” {reason}"]
+  expect titles(tab).size == 24
 }
 
 type Coding = bare | eight_bit | base64 | quoted | utf16 | flowed | flowed_mid_word
@@ -161,9 +155,6 @@ fn laid_out(layout: Layout, body: Str) -> Text {
   }
 }
 
-data SavedPile { documents: List<Document> }
-SavedPile is Json
-
 test "an email's text is what its author wrote, whatever its headers, encoding or attachments"
     with test_tabs {
   set_time_limit(120s)
@@ -175,21 +166,21 @@ test "an email's text is what its author wrote, whatever its headers, encoding o
     "\nTo: me\n",
   )
 
-  var files = List<(Text, Text)>(), expected = List<Sample>()
+  var files = List<Dropped>(), expected = List<Sample>()
   for coding in Coding.all {
     for layout in Layout.all {
       for ending in ["\n", "\r\n"] {
         name = "{coding.name} {layout.name} {ending.size}.Eml"
         files.push(
-          (name, "{headers}{laid_out(layout, coded(coding, text))}\n".replace("\n", ending))
+          file_of(name, "{headers}{laid_out(layout, coded(coding, text))}\n".replace("\n", ending))
         )
         expected.push(Sample { title: name + layout.title_end, text })
       }
     }
   }
 
-  tab = open_with(files)
-  expect tab.texts(css("form .alert")) == []
+  tab = open_files(files)
+  expect form_alerts(tab) == []
   tab.reload()
   saved = json.decode<SavedPile>(tab.stored(:session, "pile") else "")
   expect saved.documents.map(document => document.sample()) == expected
@@ -257,17 +248,19 @@ test "an email's file may be up to 10 MB" with test_tabs {
   set_time_limit(120s)
   excess = each(0, 1)
   email = envelope + multipart("mixed", ["\nHello", "Content-Type: application/pdf\n\n#"])
-  tab = open_with([("big.eml", email.replace("#", "x".repeat(10_000_001 + excess - email.size)))])
+  tab = open_files([
+    file_of("big.eml", email.replace("#", "x".repeat(10_000_001 + excess - email.size))),
+  ])
   if excess == 0 {
     expect tab.texts(css(".cards p")) == ["Hello"]
   } else {
-    expect tab.texts(css("form .alert"))
+    expect form_alerts(tab)
       == ["Nothing was added. “big.eml” is over 10 MB, so copy its words and paste them."]
   }
 }
 
 test "a file with any other name keeps its headers" with test_tabs {
-  tab = open_with([("a.eml.txt", "To: Ann\n\nHello"), ("eml", "To: Ann\n\nHello")])
+  tab = open_files([file_of("a.eml.txt", "To: Ann\n\nHello"), file_of("eml", "To: Ann\n\nHello")])
   expect tab.texts(css(".cards p")) == ["To: Ann Hello", "To: Ann Hello"]
 }
 
@@ -277,11 +270,11 @@ const lunch = "<p>Lunch is at noon on Friday.</p>"
 test "an email that goes on in HTML is refused by name" with test_tabs {
   var parts: List<Text> = [text_part("plain", note), text_part("html", lunch)]
   if each(false, true) { parts.push(text_part("plain", "Thanks, Ann")) }
-  tab = open_with([("lunch.eml", envelope + multipart("mixed", parts))])
-  expect tab.texts(css("form .alert")) == [
+  tab = open_files([file_of("lunch.eml", envelope + multipart("mixed", parts))])
+  expect form_alerts(tab) == [
     "Nothing was added. “lunch.eml” has part of its message only in HTML, so copy its words and paste them.",
   ]
-  expect tab.count(css(".cards h3")) == 24
+  expect titles(tab).size == 24
 }
 
 test "HTML that's another version or an attachment is no reason to refuse" with test_tabs {
@@ -297,7 +290,7 @@ test "HTML that's another version or an attachment is no reason to refuse" with 
     ),
   )
 
-  tab = open_with([("lunch.eml", envelope + email)])
+  tab = open_files([file_of("lunch.eml", envelope + email)])
   expect tab.texts(css(".cards :is(h3, p)")) == ["1. lunch.eml{title_end}", note]
 }
 

@@ -123,8 +123,8 @@ pub fn Case.documents(self) -> List<Document> {
 data SavedList { passages: List<Text> }
 SavedList is Json
 
-data SavedPile { documents: List<Document> }
-SavedPile is Json
+pub data SavedPile { documents: List<Document> }
+pub SavedPile is Json
 
 pub fn Case.open(self, address: Str) -> BrowserTab {
   tab = open_blank_tab()

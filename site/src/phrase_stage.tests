@@ -40,10 +40,8 @@ test "the last word picks the last phrase, even after the phrases get longer" {
 }
 
 test "a long document scrolls to the phrase" {
-  tab = open_tab("/?show=documents")
   lines = List.filled_by(200, n => "line{n}").join("\n")
-  tab.paste("Paste documents, with a line of --- between them", "{lines}\n---\n{lines}")
-  tab.click("Add 2 documents")
+  tab = open_pile([lines, lines])
   tab.click("Follow a pair")
   tab.type("Word that the phrase starts at", "150")
   word = tab.bounding_box(css("[data-side=b] .framed", text: "line149"))

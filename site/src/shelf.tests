@@ -1,10 +1,9 @@
 import random
 import test_tabs { BrowserTab, TabStorageArea, css, open_tab, wait }
+import ./helpers { add_documents, edit_text, open_pile, paste_box, titles }
 import ./model { Case, Memo, drawn_case, page_seeds }
 
 with test_tabs
-
-fn titles(tab: BrowserTab) -> List<Text> { tab.texts(css(".cards h3")) }
 
 test "a removal can be undone, without undoing what was done since" {
   tab = open_tab("/?show=documents")
@@ -18,9 +17,7 @@ test "a removal can be undone, without undoing what was done since" {
 }
 
 test "an undo that has no room can be tried again, once she has made some" {
-  tab = open_tab("/?show=documents")
-  tab.paste("Paste documents, with a line of --- between them", "Mine\n---\n".repeat(77))
-  tab.click("Add 77 documents")
+  tab = open_pile(List.filled(77, "Mine"))
   tab.click("Remove all")
   tab.click("Add the made-up memos")
   tab.click("Undo")
@@ -89,11 +86,8 @@ test "an edit that's too long stays in its dialog" {
 
 test "a memo that she has edited isn't replaced along with the others" {
   tab = open_tab("/?show=documents")
-  tab.click("Edit 24. Margin note")
-  tab.type("Text", "My own words")
-  tab.click("Save")
-  tab.type("Paste documents, with a line of --- between them", "More of them")
-  tab.click("Add 1 document")
+  edit_text(tab, "24. Margin note", "My own words")
+  add_documents(tab, ["More of them"])
   expect titles(tab) == ["24. Margin note", "25. More of them"]
 }
 
@@ -122,9 +116,7 @@ test "removing one document, editing another and undoing match the plain model" 
 
   at = rng.below(drawn.memos.size)
   drawn.memos[at] = Memo { ..removed, id: drawn.memos[at].id }
-  tab.click("Edit {drawn.memos[at].name()}")
-  tab.type("Text", removed.text)
-  tab.click("Save")
+  edit_text(tab, drawn.memos[at].name(), removed.text)
   expect_cards(tab, drawn)
 
   drawn.memos = (drawn.memos + [removed]).sorted_by(memo => memo.id)
@@ -139,7 +131,7 @@ fn saved_in(tab: BrowserTab, area: TabStorageArea) -> Text {
 
 test "a document is saved for this tab alone, and removing all erases it" {
   tab = open_tab("/?show=documents")
-  tab.type("Paste documents, with a line of --- between them", "The source is Deepwater")
+  tab.type(paste_box, "The source is Deepwater")
   wait(5s)
   expect not saved_in(tab, :local).contains("Deepwater")
   tab.click("Add 1 document")
@@ -153,9 +145,7 @@ test "a document is saved for this tab alone, and removing all erases it" {
 }
 
 fn add_numbered(tab: BrowserTab, word: Str, count: Size) {
-  texts = List.filled_by(count, n => "{word} {n}")
-  tab.paste("Paste documents, with a line of --- between them", texts.join("\n---\n"))
-  tab.click(css(".intake .primary"))
+  add_documents(tab, List.filled_by(count, n => "{word} {n}"))
 }
 
 // She removes some documents, fills their place, and asks for them back. `excess` is how many the

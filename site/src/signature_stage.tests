@@ -1,5 +1,6 @@
 // The figures for the made-up memos were worked out by a separate program, written in Python.
 import test_tabs { BrowserTab, css, open_tab }
+import ./helpers { add_documents }
 
 with test_tabs
 
@@ -58,8 +59,7 @@ test "shortening the signature moves off a scrambling that has gone" {
 test "different phrases with one number are called a fluke, and don't make near duplicates" {
   tab = open_tab("/?show=documents")
   tab.type("Words in a phrase", "1")
-  tab.type("Paste documents, with a line of --- between them", "costarring\n---\nliquid")
-  tab.click("Add 2 documents")
+  add_documents(tab, ["costarring", "liquid"])
   tab.click("Follow a pair")
   tab.click("Next: Signatures")
   expect why(tab)
