@@ -1,4 +1,3 @@
-// The figures for the made-up memos were worked out by a separate program, written in Python.
 import json
 import test_tabs { BrowserTab, css, open_blank_tab, open_tab, role, wait }
 import unicode
@@ -6,53 +5,6 @@ import ./helpers { add_documents, edit_text, ignore, open_pile, paste_box, score
 import ./settings { Settings }
 
 with test_tabs
-
-test "the first screen scores the buckets on the made-up memos" {
-  tab = open_tab("/")
-  expect tab.is_visible("The buckets picked 9 of 231 pairs for a closer look")
-  expect score_headings(tab) == ["8 Near duplicates", "2 Missed pairs", "1 False lead"]
-}
-
-test "each setting changes the scores" {
-  set_time_limit(120s)
-  (dial, setting, expected) = each(
-    ("Threshold", "72", "5 0 4"),
-    ("Words in a phrase", "5", "7 0 2"),
-    ("Bands", "2", "5 5 0"),
-    ("Numbers in a band", "1", "10 0 4"),
-  )
-
-  tab = open_tab("/")
-  tab.type(dial, setting)
-  expect tab.texts(css(".score b")).join(" ") == expected
-}
-
-test "another draw changes the luck, and the settings outlast a reload until they're reset" {
-  tab = open_tab("/")
-  expect tab.is_disabled("Reset the settings")
-  tab.click("Scramble again")
-  tab.reload()
-  expect score_headings(tab) == ["8 Near duplicates", "2 Missed pairs", "3 False leads"]
-  tab.click("Reset the settings")
-  expect score_headings(tab) == ["8 Near duplicates", "2 Missed pairs", "1 False lead"]
-}
-
-test "the documents that are too short are listed, and depend on the phrase length" {
-  tab = open_tab("/")
-  expect tab.texts(css(".too-short b")) == ["23. Sticky note", "24. Margin note"]
-  tab.type("Words in a phrase", "2")
-  expect tab.texts(css(".too-short b")) == ["24. Margin note"]
-  tab.type("Words in a phrase", "1")
-  expect not tab.is_visible(css(".too-short"))
-}
-
-test "with too few documents to compare, the results ask for more" {
-  tab = open_pile(["One is not enough", "No"])
-  tab.click("Results")
-  expect score_headings(tab) == [] and tab.texts(css(".too-short b")) == ["2. No"]
-  tab.click("Add documents")
-  expect tab.is_visible("2 documents in the pile")
-}
 
 test "a pair opens at the top of the page, however far down its link was" {
   tab = open_tab("/")

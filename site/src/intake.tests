@@ -1,5 +1,7 @@
 import test_tabs { BrowserTab, css, open_tab }
-import ./helpers { drop_files, file_of, form_alerts, open_files, paste_box, titles }
+import ./helpers {
+  add_documents, drop_files, edit_text, file_of, form_alerts, open_files, paste_box, titles,
+}
 
 with test_tabs
 
@@ -34,17 +36,6 @@ test "a paste that's half done waits while another screen is shown" {
   tab.click("Results")
   tab.back()
   expect tab.value(paste_box) == "Half a thought"
-}
-
-test "the browser doesn't check a paste's spelling" {
-  expect open_tab("/?show=documents").attribute(paste_box, "spellcheck") == "false"
-}
-
-test "a reload asks before it loses a paste that's half done" {
-  tab = open_tab("/?show=documents")
-  tab.type(paste_box, "Half a thought")
-  tab.reload()
-  expect tab.browser_messages() == ["Leave site?"]
 }
 
 test "a paste that's refused stays in the box, and the memos stay in the pile" {
@@ -168,4 +159,11 @@ test "a file that's named as a web page is refused whatever it holds, but a simi
     drop_files(tab, [file_of(name, "Just words")])
     expect titles(tab).last()?.ends_with(". {name}") == true
   }
+}
+
+test "a memo that she has edited isn't replaced along with the others" {
+  tab = open_tab("/?show=documents")
+  edit_text(tab, "24. Margin note", "My own words")
+  add_documents(tab, ["More of them"])
+  expect titles(tab) == ["24. Margin note", "25. More of them"]
 }

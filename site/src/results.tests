@@ -1,10 +1,33 @@
 import csv
 import random
 import test_tabs { BrowserTab, css, open_tab }
-import ./helpers { ignore, open_pile }
+import ./helpers { ignore, open_pile, score_headings }
 import ./model { Case, Judged, drawn_case, ignoring_case, page_seeds }
 
 with test_tabs
+
+test "the first screen scores the buckets on the made-up memos" {
+  tab = open_tab("/")
+  expect tab.is_visible("The buckets picked 9 of 231 pairs for a closer look")
+  expect score_headings(tab) == ["8 Near duplicates", "2 Missed pairs", "1 False lead"]
+}
+
+test "the documents that are too short are listed, and depend on the phrase length" {
+  tab = open_tab("/")
+  expect tab.texts(css(".too-short b")) == ["23. Sticky note", "24. Margin note"]
+  tab.type("Words in a phrase", "2")
+  expect tab.texts(css(".too-short b")) == ["24. Margin note"]
+  tab.type("Words in a phrase", "1")
+  expect not tab.is_visible(css(".too-short"))
+}
+
+test "with too few documents to compare, the results ask for more" {
+  tab = open_pile(["One is not enough", "No"])
+  tab.click("Results")
+  expect score_headings(tab) == [] and tab.texts(css(".too-short b")) == ["2. No"]
+  tab.click("Add documents")
+  expect tab.is_visible("2 documents in the pile")
+}
 
 test "the results match the plain model, before and after the settings change" {
   set_time_limit(120s)

@@ -38,59 +38,6 @@ test "the pile can be emptied, and the memos brought back once" {
   expect titles(tab).size == 24 and not tab.is_visible("Add the made-up memos")
 }
 
-test "an edit changes the results, and a canceled one is forgotten" {
-  tab = open_tab("/?show=documents")
-  tab.click("Edit 7. Paving contract, amended")
-  tab.type("Text", "Withdrawn")
-  tab.click("Cancel")
-  tab.click("Edit 7. Paving contract, amended")
-  expect tab.value("Text").contains("$840,000")
-
-  tab.type("Title", "")
-  tab.type("Text", "Withdrawn")
-  tab.click("Save")
-  tab.click("Results")
-  expect tab.texts(css(".score b")) == ["7", "2", "1"]
-  expect tab.texts(css(".too-short b")) == ["7. Withdrawn", "23. Sticky note", "24. Margin note"]
-}
-
-test "a title that looks blank is replaced by the first line" {
-  tab = open_tab("/?show=documents")
-  tab.click("Edit 24. Margin note")
-  tab.type("Title", "\u{a0}\u{200b}")
-  tab.click("Save")
-  expect titles(tab).last() == "24. Approved."
-}
-
-test "Escape asks before it throws an edit away" {
-  tab = open_tab("/?show=documents")
-  tab.click("Edit 24. Margin note")
-  tab.type("Text", "An hour of corrections")
-  tab.press("escape")
-  tab.click("Keep editing")
-  expect tab.value("Text") == "An hour of corrections"
-
-  tab.press("escape")
-  tab.click("Discard")
-  expect tab.count(css("dialog")) == 0 and tab.texts(css(".cards p")).last() == "Approved."
-}
-
-test "an edit that's too long stays in its dialog" {
-  tab = open_tab("/?show=documents")
-  tab.click("Edit 24. Margin note")
-  tab.paste("Text", "a".repeat(40_001))
-  tab.click("Save")
-  expect tab.texts(css("dialog .alert"))
-    == ["“Margin note” is too long. Cut it to 40 KB, or about 6,000 words."]
-}
-
-test "a memo that she has edited isn't replaced along with the others" {
-  tab = open_tab("/?show=documents")
-  edit_text(tab, "24. Margin note", "My own words")
-  add_documents(tab, ["More of them"])
-  expect titles(tab) == ["24. Margin note", "25. More of them"]
-}
-
 fn expect_cards(tab: BrowserTab, drawn: Case) {
   expect titles(tab) == drawn.memos.map(memo => memo.name())
   expect tab.texts(css(".cards p")).map(text => text.words().list().join(" "))

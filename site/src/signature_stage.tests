@@ -1,4 +1,3 @@
-// The figures for the made-up memos were worked out by a separate program, written in Python.
 import test_tabs { BrowserTab, css, open_tab }
 import ./helpers { add_documents }
 
