@@ -64,6 +64,27 @@ test "a figure that lost its decimal point is highlighted" {
   expect tab.texts(css("mark")) == [".5", "5"]
 }
 
+test "an added sentence is highlighted whole, whichever mark ends it" {
+  (first, second, shared, added) = each(
+    (
+      "Is it safe for cars?",
+      "Is it safe for buses? Is it safe for cars?",
+      "3 of 6 phrases shared (50%).",
+      "Is it safe for buses",
+    ),
+    ("桥已关闭。", "桥已开放。桥已关闭。", "2 of 6 phrases shared (33%).", "桥已开放"),
+    (
+      "We paid. Close the span!",
+      "We paid. Close the road! Close the span!",
+      "3 of 6 phrases shared (50%).",
+      "Close the road",
+    ),
+  )
+
+  tab = open_exact_check(first, second)
+  expect tab.texts(css(".tally b, .stepper b, mark")) == [shared, "1 difference", added]
+}
+
 test "a hyphen in a name or a range isn't a minus, nor an abbreviation's period a decimal point" {
   tab = open_exact_check(
     "COVID-19 costs for 2025-2026 rose 5%-10%, says memo No.5",
@@ -202,6 +223,14 @@ test "the count of differences follows the switch, and there's nothing to step t
 
   edit_text(tab, "B", "One two three four five")
   expect tab.count(css(".stepper")) == 0
+}
+
+test "another pair starts with no difference current" {
+  tab = open_tab("/?show=pair&a=1&b=2&stage=exact")
+  tab.click("Previous")
+  expect tab.texts(css(".stepper b")) == ["Difference 4 of 4"] and tab.count(css(".current")) == 2
+  tab.type("Document B", "3. Bridge inspection, forwarded")
+  expect tab.texts(css(".stepper b")) == ["5 differences"] and tab.count(css(".current")) == 0
 }
 
 const symbol_warning = "Symbols differ too, and may not be highlighted."

@@ -42,6 +42,14 @@ test "a pair that can't be followed says why" {
   expect tab.is_visible(message) and finding(tab) == ""
 }
 
+test "two documents that are too short each get a warning" {
+  tab = open_tab("/?show=pair&a=23&b=24")
+  expect tab.texts(css(".following .alert")) == [
+    "“Sticky note” is too short to compare, since a phrase takes 3 words.",
+    "“Margin note” is too short to compare, since a phrase takes 3 words.",
+  ]
+}
+
 test "an empty pile has no pair to follow" {
   tab = open_tab("/?show=documents&a=1&b=2")
   tab.click("Remove all")

@@ -150,6 +150,17 @@ test "the memos suggest their disclaimer, and ignoring it clears the false lead"
   expect tab.count(css(".suggesting")) == 0 and tab.count(css(".ignored")) == 1
 }
 
+test "a suggestion counts whole paragraphs, but once it's listed it counts wherever it is" {
+  finding = "We found lead above the state limit in the water."
+  tab = open_pile(List.filled(3, Text(finding)) + List.filled(2, "Note this. {finding}"))
+  expect suggested(tab) == [finding, "In 3 documents"]
+  tab.click("Ignore suggestion 1")
+  expect listed(tab) == [finding, "In 5 documents"]
+  tab.click("Results")
+  expect tab.count(css(".too-short li")) == 5
+  expect tab.texts(css(".ignored")) == ["50 words are ignored in 5 documents. See the list"]
+}
+
 test "a full list refuses a suggestion too, and what she typed stays in the box" {
   set_time_limit(120s)
   tab = open_tab("/?show=documents")

@@ -56,6 +56,18 @@ test "each dropped file is one document, named after the file" {
   expect titles(tab) == ["1. a.txt", "2. b.txt"]
 }
 
+test "an empty file, one of just 40 KB and an email with html in its name are all taken" {
+  set_time_limit(120s)
+  tab = open_files([
+    file_of("empty.txt", ""),
+    file_of("full.txt", "a ".repeat(20_000)),
+    file_of("note.html.eml", "To: Ann\n\nClose the span today."),
+  ])
+  expect titles(tab) == ["1. empty.txt", "2. full.txt", "3. note.html.eml"]
+  expect tab.texts(css(".cards small")) == ["Too short to compare", "1 phrase", "2 phrases"]
+  expect tab.texts(css(".cards p")).last() == "Close the span today."
+}
+
 test "a file that's too long, or isn't text, is refused by name" {
   (bytes, reason) = each(
     (List.filled(40_001, u8(97)), "is too long. Cut it to 40 KB, or about 6,000 words."),

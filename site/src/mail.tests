@@ -294,6 +294,22 @@ test "HTML that's another version or an attachment is no reason to refuse" with 
   expect tab.texts(css(".cards :is(h3, p)")) == ["1. lunch.eml{title_end}", note]
 }
 
+test "a stock plain part is taken as the body, and so is one that's cut short" with test_tabs {
+  stock = "This message needs an HTML viewer."
+  emails = [lunch, "<p>Close the north span today.</p>"].map(page => {
+    envelope + multipart("alternative", [text_part("plain", stock), text_part("html", page)])
+  })
+
+  tab = open_files([
+    file_of("lunch.eml", emails[0]),
+    file_of("span.eml", emails[1]),
+    file_of("cut.eml", emails[0].cut_text(" an HTML viewer").0),
+  ])
+  expect tab.texts(css(".cards p")) == [stock, stock, "This message needs"]
+  tab.click("Results")
+  expect tab.texts(css(".losses li :is(b, span)")) == ["2. span.eml", "Exact copy"]
+}
+
 // The ways that one paragraph of a message may be sent.
 table Form          | is_only_html: Bool | attachments: Int {
   plain             | false              | 0

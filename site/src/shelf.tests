@@ -16,6 +16,15 @@ test "a removal can be undone, without undoing what was done since" {
   expect titles(tab)[..2] == ["1. First draft", "2. Bridge inspection, as released"]
 }
 
+test "Undo is offered for about ten seconds" {
+  tab = open_tab("/?show=documents")
+  tab.click("Remove 24. Margin note")
+  wait(8s)
+  expect tab.is_visible("Undo")
+  wait(4s)
+  expect not tab.is_visible("Undo") and tab.is_visible("23 documents in the pile")
+}
+
 test "an undo that has no room can be tried again, once she has made some" {
   tab = open_pile(List.filled(77, "Mine"))
   tab.click("Remove all")
