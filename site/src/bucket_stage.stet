@@ -94,7 +94,10 @@ view Luck(trace: Trace) {
       <p class="remedy">
         "Split into {describe(other)}, the same signatures would "
         if trace.pair.outcome == :missed { "meet. " } else { "stay apart. " }
-        <button class="small" on.click={desk.choose(Settings { ..desk.chosen, banding: other })}>
+        <button
+          class="small"
+          on.click={desk.set_settings(Settings { ..desk.settings, banding: other })}
+        >
           "Try that"
         </button>
       </p>

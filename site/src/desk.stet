@@ -18,7 +18,7 @@ live saved_list = storage.slot("boilerplate", Boilerplate(), area: :session)
 
 pub live pile = @saved_pile.value
 pub live is_pile_unsaved = @saved_pile.has_failed
-pub live chosen = @saved_settings.value
+pub live settings = @saved_settings.value
 pub live passages = @saved_list.value.passages
 pub live is_ignoring = @saved_list.value.is_on and not @passages.is_empty()
 pub live is_list_unsaved = @saved_list.has_failed
@@ -34,10 +34,10 @@ pub live holder_counts = @patterns.map(pattern => @readings.count(it => pattern.
 pub live suggested = suggest(@readings, @patterns)
 
 // This is a value of its own so that the other settings don't make the corpus again.
-live phrase_length = @chosen.phrase_length
+live phrase_length = @settings.phrase_length
 live cut_up = Corpus(@readings, if @is_ignoring { @patterns } else { [] }, @phrase_length)
 
-pub live findings = Report(@cut_up, @chosen.banding, @chosen.draw, @chosen.threshold)
+pub live findings = Report(@cut_up, @settings.banding, @settings.draw, @settings.threshold)
 pub live pairs = @findings.pairs()
 
 // The pair to start with: the most alike of those that were missed, or else the most alike of all.
@@ -45,7 +45,7 @@ pub live most_telling = @pairs.max_by(pair => (pair.outcome == :missed, pair.ove
 
 pub fn count(outcome: Outcome) -> Int { @pairs.count(pair => pair.outcome == outcome) }
 
-pub fn choose(choices: Settings) { @saved_settings.set(choices) }
+pub fn set_settings(wanted: Settings) { @saved_settings.set(wanted) }
 
 // The made-up memos that are still in the pile, and haven't been edited.
 pub live memos_left = @pile.documents.filter(document => samples.memos.has(document.sample()))

@@ -8,13 +8,15 @@ pub view Dials() {
   // This only matters on a narrow screen, where the settings are folded away.
   var is_open = false
 
-  live chosen = desk.chosen
-  live banding = @chosen.banding
+  live current = desk.settings
+  live banding = @current.banding
 
-  fn regroup(regrouped: Banding) { desk.choose(Settings { ..@chosen, banding: regrouped }) }
+  fn regroup(regrouped: Banding) {
+    desk.set_settings(Settings { ..@current, banding: regrouped })
+  }
 
   fn scramble_again() {
-    desk.choose(Settings { ..@chosen, draw: @chosen.draw % settings.max_draw + 1 })
+    desk.set_settings(Settings { ..@current, draw: @current.draw % settings.max_draw + 1 })
   }
 
   <aside class="dials" class.open={@is_open} aria-label="Settings">
@@ -36,19 +38,19 @@ pub view Dials() {
       }
       <Dial
         label="Threshold"
-        reading="{@chosen.threshold}%"
+        reading="{@current.threshold}%"
         hint="The share of their phrases that near duplicates have in common."
-        setting={@chosen.threshold}
+        setting={@current.threshold}
         most={100}
-        on.turn={desk.choose(Settings { ..@chosen, threshold: value })}
+        on.turn={desk.set_settings(Settings { ..@current, threshold: value })}
       />
       <Dial
         label="Words in a phrase"
-        reading="{@chosen.phrase_length}"
+        reading="{@current.phrase_length}"
         hint="With longer phrases, each small edit counts for more."
-        setting={@chosen.phrase_length}
+        setting={@current.phrase_length}
         most={settings.max_phrase_length}
-        on.turn={desk.choose(Settings { ..@chosen, phrase_length: value })}
+        on.turn={desk.set_settings(Settings { ..@current, phrase_length: value })}
       />
       <Dial
         label="Bands"
@@ -68,10 +70,16 @@ pub view Dials() {
       />
       <div class="luck">
         <button on.click={scramble_again()}><Icon name={icons.dices}/>"Scramble again"</button>
-        <small>"This is draw {@chosen.draw.with_commas()}. Another shows how much was luck."</small>
+        <small>
+          "This is draw {@current.draw.with_commas()}. Another shows how much was luck."
+        </small>
       </div>
       <Running/>
-      <button class="link" disabled={@chosen == Settings {}} on.click={desk.choose(Settings {})}>
+      <button
+        class="link"
+        disabled={@current == Settings {}}
+        on.click={desk.set_settings(Settings {})}
+      >
         "Reset the settings"
       </button>
     </div>

@@ -10,11 +10,12 @@ pub data Stretch { from: Size, to: Size } where from <= to
 pub data Difference { a: Stretch, b: Stretch }
 
 // One side's words. `pauses` says how strong a break there is before each, and after the last.
-pub data Wording { words: List<Spelling>, pauses: List<Int> } where pauses.size == words.size + 1
+pub data PausedWords { words: List<Spelling>, pauses: List<Int> }
+  where pauses.size == words.size + 1
 
 // First it finds the most words that both have in the same order. Where words repeat, those could
 // be scattered in many ways, so it then lays them out in runs that are as long as it can make them.
-pub fn between(a: Wording, b: Wording) -> List<Difference> {
+pub fn between(a: PausedWords, b: PausedWords) -> List<Difference> {
   // Before each difference, and after the last, both sides have the same words.
   claim every index, difference in result {
     is_same_up_to(a.words, b.words, result[..index], difference.a.from, difference.b.from)
@@ -128,7 +129,7 @@ fn longest_opening(wanted: [u32], words: [u32], first: Size, last: Size) -> (Siz
 // Words that only one side has can be marked one place earlier if the word before them is the same
 // as their last. This says how many places make them start and end at the strongest breaks, so that
 // an added sentence or row is marked whole.
-fn Wording.retreat(self, from: Size, to: Size, room: Size) -> Size {
+fn PausedWords.retreat(self, from: Size, to: Size, room: Size) -> Size {
   claim result <= room
 
   var best: Size = 0

@@ -1,4 +1,4 @@
-// The last stage: the exact count, and the passages that differ.
+// The last stage: the exact count, and the words that differ.
 import browser
 import icons { Icon }
 import extra/diff_view
@@ -163,18 +163,18 @@ fn heading(trace: Trace) -> Str {
 }
 
 view Highlighted(trace: Trace, found: [Difference], side: Side, current: Size?) {
-  live passages = trace.passages(side, found)
+  live pieces = trace.pieces(side, found)
 
   <Sheet side={side} document={trace.version(side).entry.document}>
     // The sheet looks for its direction again after each insertion, which is slow in a text that
-    // has no letters. So the passages go in as groups.
-    for place, group in @passages.chunks(200) key place {
+    // has no letters. So the pieces go in as groups.
+    for place, group in @pieces.chunks(200) key place {
       <span>
-        for index, passage in group key index {
-          match passage.marking {
-            :plain => "{passage.text}"
-            :ignored => <s>{passage.text}</s>
-            :differs(number) => <mark class.current={number == current}>{passage.text}</mark>
+        for index, piece in group key index {
+          match piece.marking {
+            :plain => "{piece.text}"
+            :ignored => <s>{piece.text}</s>
+            :differs(number) => <mark class.current={number == current}>{piece.text}</mark>
             :lacks(number) => <span class="gap" class.current={number == current}></span>
           }
         }

@@ -21,7 +21,7 @@ test "the exact count is set against the threshold" {
   expect tab.attribute(css(".bar i"), "style") == "left: 70%;"
 }
 
-test "the differing passages are highlighted in the document that has them" {
+test "the differing words are highlighted in the document that has them" {
   tab = open_tab("/?show=pair&a=1&b=2&stage=exact")
   expect tab.texts(css("[data-side=a] mark")) == ["deep cracks", "heavy", "not", "closed"]
   expect tab.texts(css("[data-side=b] mark")) == ["ordinary wear", "some", "watched"]

@@ -10,8 +10,8 @@ const width = 400
 const height = 200
 
 pub view Odds() {
-  live banding = desk.chosen.banding
-  live threshold = desk.chosen.threshold
+  live banding = desk.settings.banding
+  live threshold = desk.settings.threshold
 
   <section class="odds">
     <h2>"The odds of meeting in a bucket"</h2>

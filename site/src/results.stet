@@ -86,7 +86,7 @@ view TooShort() {
     <section class="too-short">
       <h2>"Too short to compare"</h2>
       <p class="lede">
-        "A phrase takes {desk.chosen.phrase_length.with_noun("word", "words")}, so these have no "
+        "A phrase takes {desk.settings.phrase_length.with_noun("word", "words")}, so these have no "
         "phrases, no signature and no bucket."
       </p>
       <ul>

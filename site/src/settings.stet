@@ -1,4 +1,4 @@
-// The choices that the reporter makes. The limits are those of the page's sliders.
+// The settings that the reporter can change. The limits are those of the page's sliders.
 import json { Json }
 
 pub const max_phrase_length = 8

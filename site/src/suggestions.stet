@@ -18,13 +18,13 @@ pub fn suggest(readings: [Reading], listed: [Pattern]) -> List<Suggestion> {
   if candidates.is_empty() { return [] }
 
   index = PhraseIndex(listed)
-  var chosen = List<Suggestion>()
+  var shown = List<Suggestion>()
   for candidate in candidates {
-    if chosen.size == most_shown { break }
-    if not index.finds(candidate.wording, listed) { chosen.push(candidate) }
+    if shown.size == most_shown { break }
+    if not index.finds(candidate.wording, listed) { shown.push(candidate) }
   }
 
-  chosen
+  shown
 }
 
 // Those in the most documents come first, then the longest, and then the first in the pile.

@@ -7,7 +7,7 @@ import ./model { Case, Memo }
 import ./settings { Settings }
 
 // A footer is an ignored passage, with something between two of its words.
-type Piece = word(Text) | symbol(Text) | punctuation(Text) | footer(Text)
+type Item = word(Text) | symbol(Text) | punctuation(Text) | footer(Text)
 
 // These have each of Unicode's kinds but currency signs, which are wording.
 const some_symbols: List<Text> = [">", "<", "+", "−", "^", "☒", "☐", "👍"]
@@ -18,7 +18,7 @@ const some_words: List<Text> = ["lead", "was", "5", "−7", "€", "\u{2f24}"]
 
 fn one_of(edit rng: Rng, texts: [Text]) -> Text { texts[rng.below(texts.size)] }
 
-fn drawn_extra(edit rng: Rng) -> Piece {
+fn drawn_extra(edit rng: Rng) -> Item {
   match rng.below(4) {
     0 => :punctuation(one_of(edit rng, some_punctuation))
     1 => :footer(one_of(edit rng, some_symbols + some_punctuation))
@@ -26,8 +26,8 @@ fn drawn_extra(edit rng: Rng) -> Piece {
   }
 }
 
-fn drawn_pair(seed: Int) -> (List<Piece>, List<Piece>) {
-  var rng = random.new(seed), first = some_words.map(word => Piece.word(word))
+fn drawn_pair(seed: Int) -> (List<Item>, List<Item>) {
+  var rng = random.new(seed), first = some_words.map(word => Item.word(word))
   for _ in 0..rng.below(8) {
     first.insert(rng.below(first.size + 1), drawn_extra(edit rng))
   }
@@ -48,9 +48,9 @@ fn drawn_pair(seed: Int) -> (List<Piece>, List<Piece>) {
 }
 
 // The semicolons keep a − from being the next figure's minus.
-fn typed(pieces: [Piece]) -> Text {
-  pieces
-    .map(piece => match piece {
+fn typed(items: [Item]) -> Text {
+  items
+    .map(item => match item {
       :word(text) | :symbol(text) | :punctuation(text) => copy text
       :footer(inner) => "Sent from {inner} me"
     })
@@ -58,21 +58,21 @@ fn typed(pieces: [Piece]) -> Text {
 }
 
 // The words that both have, and the symbols that aren't between two footers.
-fn outline(own: [Piece], other: [Piece]) -> List<Piece> {
-  var kept = List<Piece>()
-  for at, piece in own {
+fn outline(own: [Item], other: [Item]) -> List<Item> {
+  var kept = List<Item>()
+  for at, item in own {
     before = own[..at].last_where(it => it is :word(_) | :footer(_))
     after = own[at..].first_where(it => it is :word(_) | :footer(_))
     is_enclosed = before is some(:footer(_)) and after is some(:footer(_))
-    if (piece is :word(_) and other.has(piece)) or (piece is :symbol(_) and not is_enclosed) {
-      kept.push(piece)
+    if (item is :word(_) and other.has(item)) or (item is :symbol(_) and not is_enclosed) {
+      kept.push(item)
     }
   }
 
   kept
 }
 
-fn deserves_warning(first: [Piece], second: [Piece]) -> Bool {
+fn deserves_warning(first: [Item], second: [Item]) -> Bool {
   outline(first, second) != outline(second, first)
 }
 

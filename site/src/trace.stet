@@ -2,7 +2,7 @@
 import unicode
 import ./buckets
 import ./corpus { Entry }
-import ./differences { Difference, Stretch, Wording }
+import ./differences { Difference, Stretch, PausedWords }
 import ./documents { Document }
 import ./matching { remaining }
 import ./phrases { Overlap }
@@ -113,13 +113,16 @@ pub fn Trace.differences(self) -> List<Difference> {
   differences.between(@a.with_pauses(), @b.with_pauses())
 }
 
-fn Version.with_pauses(self) -> Wording {
-  Wording { words: @wording(), pauses: List.filled_by(@words.size + 1, at => @pause_before(at)) }
+fn Version.with_pauses(self) -> PausedWords {
+  PausedWords {
+    words: @wording(),
+    pauses: List.filled_by(@words.size + 1, at => @pause_before(at)),
+  }
 }
 
 // The end of a sentence counts for more than the end of a line, since prose may be wrapped.
 fn Version.pause_before(self, at: Size) -> Int {
-  gap = @between(@words, at)
+  gap = @text_before(@words, at)
   if at == 0 or at == @words.size or gap.chars.any(char => char is '.' | '!' | '?' | '。') {
     return 2
   }
@@ -134,24 +137,24 @@ fn stretches_on(side: Side, found: [Difference]) -> List<Stretch> {
 // The number is a difference's index. `lacks` has no text, and is where the other side's would be.
 pub type Marking = plain | ignored | differs(Size) | lacks(Size)
 
-pub data Passage { text: Text, marking: Marking }
+pub data Piece { text: Text, marking: Marking }
 
 // One side's whole text, divided into what's ignored, what the other side has in the same order,
 // and what it lacks.
-pub fn Trace.passages(self, side: Side, found: [Difference]) -> List<Passage> {
-  claim result.flat_map(passage => passage.text.bytes) == @version(side).entry.document.text
+pub fn Trace.pieces(self, side: Side, found: [Difference]) -> List<Piece> {
+  claim result.flat_map(piece => piece.text.bytes) == @version(side).entry.document.text
 
   version = @version(side)
   text = version.entry.document.text
-  var passages = List<Passage>(), reached: Size = 0
+  var pieces = List<Piece>(), reached: Size = 0
   for span in version.marked_spans(stretches_on(side, found)) {
-    passages.push(Passage { text: text[reached..span.start], marking: :plain })
-    passages.push(Passage { text: text[span.start..span.end], marking: span.marking })
+    pieces.push(Piece { text: text[reached..span.start], marking: :plain })
+    pieces.push(Piece { text: text[span.start..span.end], marking: span.marking })
     reached = span.end
   }
 
-  passages.push(Passage { text: text[reached..], marking: :plain })
-  passages
+  pieces.push(Piece { text: text[reached..], marking: :plain })
+  pieces
 }
 
 // How each of `all_words` is marked.
@@ -208,7 +211,7 @@ fn Version.symbols(self, stretches: [Stretch]) -> List<(Int, Char)> {
     if before == :plain { plain_words += 1 }
     if before == :ignored and after == :ignored { continue }
 
-    for char in @between(@all_words, at).chars {
+    for char in @text_before(@all_words, at).chars {
       if is_symbol(char) { found.push((plain_words, char)) }
     }
   }
@@ -217,7 +220,7 @@ fn Version.symbols(self, stretches: [Stretch]) -> List<(Int, Char)> {
 }
 
 // The text between the word at `at` and the one before it. An end of the text may stand for either.
-fn Version.between(self, some_words: [Word], at: Size) -> Str {
+fn Version.text_before(self, some_words: [Word], at: Size) -> Str {
   text = @entry.document.text
   text[(some_words.get(at - 1)?.end else 0)..(some_words.get(at)?.start else text.size)]
 }

@@ -1,9 +1,9 @@
 import ./helpers { Token, most_in_common, report_of, text_of, trace_of }
 import ./model { ignoring_case }
 
-fn Passage.differs(self) -> Bool { @marking is :differs(_) }
+fn Piece.differs(self) -> Bool { @marking is :differs(_) }
 
-fn Trace.shown(self, side: Side) -> List<Passage> { @passages(side, @differences()) }
+fn Trace.shown(self, side: Side) -> List<Piece> { @pieces(side, @differences()) }
 
 fn marked(trace: Trace, side: Side) -> Text {
   trace.shown(side)
@@ -86,7 +86,7 @@ test "no text is lost, and what isn't marked is the same on both sides" (
   expect unmarked[0] == unmarked[1]
 }
 
-test "as few words as possible are marked, in passages that run from one word to another" (
+test "as few words as possible are marked, in pieces that run from one word to another" (
   a: List<Token>,
   b: List<Token>,
 ) {
@@ -95,12 +95,12 @@ test "as few words as possible are marked, in passages that run from one word to
   for (side, size) in [(Side.a, first.size), (Side.b, second.size)] {
     marks = trace.shown(side).filter(it => it.differs())
     expect marks.sum(it => words.wording(it.text).size) == size - most_in_common(first, second)
-    expect marks.all(it => not it.text.is_empty() and it.text.trim_chars(between) == it.text)
+    expect marks.all(it => not it.text.is_empty() and it.text.trim_chars(separators) == it.text)
     expect not marked(trace, side).contains("] [") and not marked(trace, side).contains("], [")
   }
 }
 
-const between = ascii_set(" ,.()")
+const separators = ascii_set(" ,.()")
 
 test "a long document with many changes has just its changed words marked" {
   first = List.filled_by(3000, n => "w{n}")
@@ -133,19 +133,19 @@ test "just the ignored words are struck through, and the rest are compared by th
   trace = Trace.of(report, 0, 1)
   common = most_in_common(drawn.remaining(a), drawn.remaining(b))
   for (side, memo) in [(Side.a, a), (Side.b, b)] {
-    passages = trace.shown(side)
-    expect passages.map(it => it.text).join("") == memo.text
-    expect words_in(passages.filter(it => it.marking == :ignored)) == drawn.ignored(memo)
-    expect words_in(passages.filter(it => it.marking != :ignored)) == drawn.remaining(memo)
-    expect words_in(passages.filter(it => it.differs())).size == drawn.remaining(memo).size - common
+    pieces = trace.shown(side)
+    expect pieces.map(it => it.text).join("") == memo.text
+    expect words_in(pieces.filter(it => it.marking == :ignored)) == drawn.ignored(memo)
+    expect words_in(pieces.filter(it => it.marking != :ignored)) == drawn.remaining(memo)
+    expect words_in(pieces.filter(it => it.differs())).size == drawn.remaining(memo).size - common
   }
 
   expect trace.overlap_with_nothing_ignored()
     == trace_of(a.text, b.text, drawn.settings.phrase_length).pair.overlap
 }
 
-fn words_in(passages: [Passage]) -> List<Text> {
-  passages.flat_map(it => words.wording(it.text)).map(word => Text(word))
+fn words_in(pieces: [Piece]) -> List<Text> {
+  pieces.flat_map(it => words.wording(it.text)).map(word => Text(word))
 }
 
 fn numbered(trace: Trace, side: Side) -> Text {
@@ -171,9 +171,9 @@ test "the differences are in the same places among the words that both sides hav
   trace = trace_of("桥{text_of(a)}", "{text_of(b)}桥", 1, ignoring: ["red tape fee"])
   outlines = Side.all.map(side => {
     var outline = List<Text>()
-    for passage in trace.shown(side) {
-      match passage.marking {
-        :plain => outline.append(words_in([passage]))
+    for piece in trace.shown(side) {
+      match piece.marking {
+        :plain => outline.append(words_in([piece]))
         :differs(index) | :lacks(index) if outline.last() != "#{index}" => outline.push("#{index}")
         else => {}
       }

@@ -29,8 +29,8 @@ pub view Trail(trace: Trace, edit stage: Stage) {
     go_to(:phrases)
   }
 
-  fn show_scrambling(chosen: Size) {
-    @wanted_index = chosen
+  fn show_scrambling(place: Size) {
+    @wanted_index = place
     go_to(:signatures)
   }
 

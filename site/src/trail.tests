@@ -23,8 +23,8 @@ fn expect_stages(drawn: Case, seed: Int) {
   wanted = ["Near duplicate", "Missed pair", "False lead", "Rightly passed over"][seed % 4]
   var rng = random.new(seed), pairs = drawn.pairs()
   rng.shuffle(edit pairs)
-  chosen = pairs.max_by(it => it.verdict == wanted) else return
-  pair = if rng.chance(0.5) { chosen } else { drawn.judge(chosen.b, chosen.a) }
+  picked = pairs.max_by(it => it.verdict == wanted) else return
+  pair = if rng.chance(0.5) { picked } else { drawn.judge(picked.b, picked.a) }
 
   tab = drawn.open("/?show=pair&a={pair.a.id}&b={pair.b.id}")
   expect_summary(tab, drawn, pair)

@@ -190,12 +190,12 @@ test "the wording of any text matches a plain model" (marks: List<Mark>) {
   expect wording(written(marks)) == plain_wording(marks)
 }
 
-// Tries `marks`, and each way of adding up to `more` of the choices to it.
-fn expect_model_from(marks: [Mark], choices: [Mark], more: Int) {
+// Tries `marks`, and each way of adding up to `more` of the options to it.
+fn expect_model_from(marks: [Mark], options: [Mark], more: Int) {
   text = written(marks)
   expect (text, wording(text)) == (text, plain_wording(marks))
   if more > 0 {
-    for choice in choices { expect_model_from(marks + [choice], choices, more - 1) }
+    for option in options { expect_model_from(marks + [option], options, more - 1) }
   }
 }
 
