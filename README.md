@@ -111,7 +111,7 @@ REVIEWS.md lists the bugs that have been found in these gaps.
 | Whatever she chooses, nothing is set aside unless a near duplicate of it is kept, so a missed pair sets nothing aside. No two kept documents have identical wording or identical remaining words, unless they're too short. | thinning.stet | |
 | Choosing a document makes it her newest choice, and leaves the others in order. Choosing and forgetting change no document. Removing or replacing a document drops just its own choice. Adding, editing and undoing leave the choices alone. | documents.stet | That choices outlast a reload and changes to the settings or passages, and that they change no pair's count or outcome. |
 | Adding, editing, removing and undoing leave every other document as it was, with its number. A change is refused only for lack of room or a text that's too long, and then nothing changes. If there's room, Undo brings back every removed title and text, with their numbers if all of those are still free. | documents.stet | That an Undo with no room stays on offer. |
-| A followed pair has the same counts, outcome, phrases and signatures as it has in the results. Dividing a text into highlighted, struck and plain passages loses none of it. | trace.stet | Which words are highlighted or struck through, the number of differences, and the count with nothing ignored. |
+| A followed pair has the same counts, outcome, phrases and signatures as it has in the results. Dividing a text into highlighted, struck and plain pieces loses none of it. | trace.stet, highlights.stet | Which words are highlighted or struck through, the number of differences, and the count with nothing ignored. |
 | The differences between two lists of words come in order, and outside them both lists have the same words. | differences.stet | That they're as small and as few as is said above. That they're found in the remaining words and marked there, so that what's neither highlighted nor struck is the same wording on both sides. |
 | When the page suggests other bands for a pair, they would reverse whether it shares a bucket. | buckets.stet | That it finds such bands, and picks the closest. |
 

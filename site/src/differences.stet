@@ -1,5 +1,6 @@
 // Finds where two wordings differ. It always marks as few words as possible, which Stet's diff
 // library only promises for up to 500 changes.
+import ./pauses { Pause }
 import ./subsequence { longest_shared }
 import ./words { Spelling }
 
@@ -9,8 +10,8 @@ pub data Stretch { from: Size, to: Size } where from <= to
 // What each side has between two words that they have in common. One of them may have nothing.
 pub data Difference { a: Stretch, b: Stretch }
 
-// One side's words. `pauses` says how strong a break there is before each, and after the last.
-pub data PausedWords { words: List<Spelling>, pauses: List<Int> }
+// One side's words. `pauses` has the one before each word, and after the last.
+pub data PausedWords { words: List<Spelling>, pauses: List<Pause> }
   where pauses.size == words.size + 1
 
 // First it finds the most words that both have in the same order. Where words repeat, those could
@@ -127,7 +128,7 @@ fn longest_opening(wanted: [u32], words: [u32], first: Size, last: Size) -> (Siz
 }
 
 // Words that only one side has can be marked one place earlier if the word before them is the same
-// as their last. This says how many places make them start and end at the strongest breaks, so that
+// as their last. This says how many places make them start and end at the strongest pauses, so that
 // an added sentence or row is marked whole.
 fn PausedWords.retreat(self, from: Size, to: Size, room: Size) -> Size {
   claim result <= room
@@ -135,10 +136,12 @@ fn PausedWords.retreat(self, from: Size, to: Size, room: Size) -> Size {
   var best: Size = 0
   for back in 1..=room {
     if @words[from - back] != @words[to - back] { break }
-    if @pauses[from - back] + @pauses[to - back] > @pauses[from - best] + @pauses[to - best] {
-      best = back
-    }
+    if @strength(from - back, to - back) > @strength(from - best, to - best) { best = back }
   }
 
   best
+}
+
+fn PausedWords.strength(self, from: Size, to: Size) -> Int {
+  @pauses[from].strength + @pauses[to].strength
 }

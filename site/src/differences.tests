@@ -1,13 +1,14 @@
 // Long texts that repeat a few words over and over, as a table of figures does.
 import random { Rng }
 import ./helpers { most_in_common, trace_of }
+import ./highlights
 
 fn figures(edit rng: Rng, count: Int, kinds: Int) -> List<Text> {
   List.filled_by(count, _ => "{rng.below(kinds)}")
 }
 
 fn found_in(first: [Text], second: [Text]) -> List<Difference> {
-  trace_of(first.join(" "), second.join(" "), 1).differences()
+  highlights.differences_in(trace_of(first.join(" "), second.join(" "), 1))
 }
 
 // Checks that the words outside the differences are the same on both sides, and counts them.

@@ -4,9 +4,11 @@ import icons { Icon }
 import extra/diff_view
 import extra/prose_diff
 import ./differences { Difference }
+import ./highlights
 import ./parts { IgnoredKey, Sheet }
 import ./phrases { Overlap }
 import ./settings { Threshold }
+import ./symbols
 import ./trace { Side, Trace }
 
 pub view ExactStage(trace: Trace) {
@@ -64,12 +66,12 @@ view NothingIgnored(overlap: Overlap) {
 view Differences(trace: Trace) {
   var shows_every_mark = false
 
-  live found = trace.differences()
+  live found = highlights.differences_in(trace)
 
   <header class="row">
     <h3>{heading(trace)}</h3>
     <div class="row end">
-      if trace.has_different_symbols(@found) {
+      if symbols.differ(trace, @found) {
         <p class="symbols">
           <Icon name={icons.triangle_alert}/>"Symbols differ too, and may not be highlighted."
         </p>
@@ -163,7 +165,7 @@ fn heading(trace: Trace) -> Str {
 }
 
 view Highlighted(trace: Trace, found: [Difference], side: Side, current: Size?) {
-  live pieces = trace.pieces(side, found)
+  live pieces = highlights.pieces(trace, side, found)
 
   <Sheet side={side} document={trace.version(side).entry.document}>
     // The sheet looks for its direction again after each insertion, which is slow in a text that

@@ -118,7 +118,7 @@ view HeatedText(trace: Trace, side: Side, spot: Spot, on.move: Spot) {
   }
 
   <Sheet side={side} document={@version.entry.document}>
-    {@version.entry.document.text[..@version.all_words[0].start]}
+    {@version.text_before(@version.all_words, 0)}
     // Asking once for each run is much quicker to draw than asking for each word.
     for index, run in @tiles.chunks_by(tile => tile.at is none) key index {
       if run[0].at is some(first) {

@@ -35,15 +35,15 @@ pub fn tiles(trace: Trace, side: Side) -> List<Tile> {
   version = trace.version(side)
   text = version.entry.document.text
   is_shared = version.in_order.map(phrase => trace.shares(phrase))
-  var laid = List<Tile>(), at: Size = 0
-  for index, found in version.all_words {
+  var laid = List<Tile>()
+  for index, place in version.places() {
+    found = version.all_words[index]
     word = text[found.start..found.end]
-    after = text[found.end..(version.all_words.get(index + 1)?.start else text.size)]
-    if not version.entry.ignored[index] {
+    after = version.text_before(version.all_words, index + 1)
+    if place is some(at) {
       covering = is_shared[max(0, at + 1 - version.entry.length)..min(at + 1, is_shared.size)]
       heat = 100 * covering.count(shared => not shared) / covering.size
       laid.push(Tile { word, after, at, heat })
-      at += 1
     } else if edit laid.last() is some(run) and run.at is none {
       run.word.add("{run.after}{word}")
       run.after = after

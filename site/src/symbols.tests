@@ -78,7 +78,7 @@ fn deserves_warning(first: [Item], second: [Item]) -> Bool {
 
 fn symbols_differ(first: Str, second: Str) -> Bool {
   trace = trace_of(first, second, 1, ignoring: ["sent from me"])
-  trace.has_different_symbols(trace.differences())
+  differ(trace, highlights.differences_in(trace))
 }
 
 test "symbols differ exactly when one is added, dropped, changed or moved" (seed: u32) {
