@@ -1,6 +1,7 @@
 // A dialog for changing a document, to see what an edit does to its pairs.
 import router
 import widgets/dialog
+import ./blanks { looks_blank }
 import ./desk
 import ./documents { Document, Sample }
 import ./samples
@@ -25,7 +26,7 @@ pub view Editor(document: Document, on.close) {
   }
 
   fn save() {
-    new_title = if samples.looks_blank(@title) { samples.title_for(@text) } else { @title.trim() }
+    new_title = if looks_blank(@title) { samples.title_for(@text) } else { @title.trim() }
     desk.revise(document.id, Sample { title: new_title, text: @text }) catch refusal {
       @problem = refusal.explain()
       return

@@ -2,9 +2,9 @@
 import icons { Icon }
 import unicode
 import widgets/toasts
+import ./blanks { looks_blank }
 import ./boilerplate { max_passages }
 import ./desk
-import ./samples
 
 // These outlast the form, so that a look at another screen doesn't lose what she typed.
 var typed = ""
@@ -21,7 +21,7 @@ fn Click.repeats(self, earlier: Click) -> Bool {
     and max((@x - earlier.x).abs(), (@y - earlier.y).abs()) < double_click_pixels
 }
 
-pub live has_draft = not samples.looks_blank(@typed)
+pub live has_draft = not looks_blank(@typed)
 
 pub view IgnoreList() {
   var last_removal: Click? = none

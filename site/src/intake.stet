@@ -2,10 +2,11 @@
 import icons { Icon }
 import uploads
 import widgets/toasts
+import ./blanks { looks_blank }
 import ./desk
-import ./documents { Sample, max_document_bytes }
-import ./mail
-import ./samples { Unfit, max_email_bytes }
+import ./documents { Sample }
+import ./files
+import ./samples
 
 // These outlast the form, so that a look at another screen doesn't lose a paste.
 var pasted = ""
@@ -13,7 +14,7 @@ var replaces_memos = true
 
 var problem: Text? = none
 
-pub live has_paste = not samples.looks_blank(@pasted)
+pub live has_paste = not looks_blank(@pasted)
 
 pub view Intake() {
   live waiting = samples.from_paste(@pasted)
@@ -72,12 +73,12 @@ fn add(added: [Sample]) -> Bool {
   true
 }
 
-action add_files(files: List<File>) {
+action add_files(given: List<File>) {
   queue if running
 
   var added = List<Sample>()
-  for file in files {
-    sample = await sample_of(file) catch unfit {
+  for file in given {
+    sample = await files.sample_of(file) catch unfit {
       @problem = "Nothing was added. {unfit.explain(Files.name(file))}"
       return
     }
@@ -86,17 +87,4 @@ action add_files(files: List<File>) {
   }
 
   _ = add(added)
-}
-
-// A huge file is refused before it's read.
-fn sample_of(file: File) -> Sample fails Unfit {
-  name = Files.name(file)
-  if samples.is_web_page(name) { fail Unfit.web_page }
-  if mail.is_email(name) {
-    if Files.size(file) > max_email_bytes { fail Unfit.email_too_large }
-    return mail.to_sample(name, await Files.read_bytes(file) else fail Unfit.undecodable)
-  }
-
-  if Files.size(file) > max_document_bytes { fail Unfit.too_long }
-  samples.from_file(name, await Files.read_text(file) else fail Unfit.not_plain_text)
 }

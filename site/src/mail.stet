@@ -2,8 +2,11 @@
 import html
 import unicode
 import extra/mime { Part }
-import ./documents { Sample, max_document_bytes }
-import ./samples { Unfit, looks_blank, max_email_bytes }
+import ./blanks { looks_blank }
+import ./documents { Sample }
+
+// This is for the whole file, with its attachments.
+pub const max_email_bytes = 10_000_000
 
 const quote_marks = ascii_set(">")
 
@@ -11,20 +14,19 @@ const quote_marks = ascii_set(">")
 const unseen_tags: List<Text> = ["title", "style", "script"]
 const picture_tags: List<Text> = ["img", "svg", "video", "audio", "iframe", "object", "embed"]
 
-pub fn is_email(file_name: Str) -> Bool { file_name.lower_ascii().ends_with(".eml") }
+// Why an email has no text to compare.
+pub type Flaw = no_plain_body | partly_html | undecodable
 
-pub fn to_sample(file_name: Str, bytes: [u8]) -> Sample fails Unfit {
+pub fn to_sample(file_name: Str, bytes: [u8]) -> Sample fails Flaw {
   // After a blank first line, the headers would be read as the body.
   (message, problems) =
     mime.parse(bytes.trim_start(), mime.Limits { max_header_bytes: max_email_bytes })
-  if problems.has(:too_many_parts) or has_broken_header(message) { fail Unfit.undecodable }
+  if problems.has(:too_many_parts) or has_broken_header(message) { fail Flaw.undecodable }
 
   // A message of one part isn't attached to itself, even if that part has a file name.
   attached =
     message.attachments().filter(part => part.start != message.start) + attached_pages(message)
   text = plain_body(message, attached)
-  if text.size > max_document_bytes { fail Unfit.too_long }
-
   count = attached.size.with_noun("attachment", "attachments")
   Sample {
     title: if attached.is_empty() { file_name } else { "{file_name} ({count} not compared)" },
@@ -48,9 +50,13 @@ fn attached_pages(whole: Part) -> List<Part> {
     disposition = group.headers.get_text("content-disposition") else ""
     if not disposition.lower_ascii().starts_with("attachment") { return attached_pages(group) }
     listed = group.attachments()
-    group.body_parts("text/plain").filter(part => is_html(part) and not is_among(part, listed))
+    plain_and_html_parts(group).filter(part => is_html(part) and not is_among(part, listed))
   })
 }
+
+// The type that's passed is only a preference, for when there are several versions. HTML comes back
+// too, wherever there's no plain version to take in its place.
+fn plain_and_html_parts(whole: Part) -> List<Part> { whole.body_parts("text/plain") }
 
 fn is_among(part: Part, others: [Part]) -> Bool { others.any(other => other.start == part.start) }
 
@@ -64,13 +70,13 @@ fn plain_body(message: Part, attached: [Part]) -> Text {
 
     // If the message begins in HTML, any plain text after it is just a footer, such as a list adds.
     if is_html(part) {
-      fail if pieces.is_empty() { Unfit.no_plain_body } else { Unfit.partly_html }
+      fail if pieces.is_empty() { Flaw.no_plain_body } else { Flaw.partly_html }
     }
 
     pieces.push(unicode.trim(shown_text(part)))
   }
 
-  if pieces.is_empty() { fail Unfit.no_plain_body }
+  if pieces.is_empty() { fail Flaw.no_plain_body }
   pieces.join("\n\n")
 }
 
@@ -78,7 +84,7 @@ fn plain_body(message: Part, attached: [Part]) -> Text {
 // in plain text, or else every one, so that HTML is only ever left out in favor of plain text.
 fn message_parts(whole: Part, attached: [Part]) -> List<Part> {
   if is_among(whole, attached) { return [] }
-  if not whole.is_multipart { return whole.body_parts("text/plain") }
+  if not whole.is_multipart { return plain_and_html_parts(whole) }
 
   groups = whole.parts.map(part => message_parts(part, attached))
   if whole.headers.content_type() == "multipart/alternative"
@@ -114,10 +120,10 @@ fn is_blank(part: Part) -> Bool {
 }
 
 fn shown_text(part: Part) -> Text {
-  decoded = part.text_strict() catch _ { fail Unfit.undecodable }
+  decoded = part.text_strict() catch _ { fail Flaw.undecodable }
 
   // UTF-16 that doesn't name its character set may pass for UTF-8 with zero bytes in it.
-  if decoded.has('\0') { fail Unfit.undecodable }
+  if decoded.has('\0') { fail Flaw.undecodable }
 
   text = decoded.replace("\r\n", "\n")
   if not has_parameter(part, "format", "flowed") { return text }

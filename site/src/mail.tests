@@ -1,6 +1,7 @@
 import codec
 import json
 import test_tabs { BrowserTab, css }
+import ./files { from_email }
 import ./helpers { Dropped, file_of, form_alerts, open_files, titles }
 import ./model { SavedPile }
 import ./words
@@ -220,7 +221,7 @@ test "neither a footer nor an attached text passes for a body that's missing" {
     "Content-Disposition: attachment\n\nSome notes",
   )
 
-  expect body_of(part) fails Unfit.no_plain_body
+  expect body_of(part) fails Flaw.no_plain_body
 }
 
 test "a body that can't be decoded in full is refused, and not guessed at" {
@@ -234,14 +235,14 @@ test "a body that can't be decoded in full is refused, and not guessed at" {
     "Subject: A line that was\nbadly wrapped\n\nHello",
   )
 
-  expect body_of(part) fails Unfit.undecodable
-  expect to_sample("a.eml", "%PDF-1.4\n\nHello") fails Unfit.undecodable
+  expect body_of(part) fails Flaw.undecodable
+  expect to_sample("a.eml", "%PDF-1.4\n\nHello") fails Flaw.undecodable
 }
 
 test "the 40 KB limit is on the decoded body" {
   longest = "é\n".repeat(13_333) + "!"
-  expect body_of(coded(:base64, "{longest}\n")) == longest
-  expect body_of(coded(:base64, "{longest}!")) fails Unfit.too_long
+  expect from_email("a.eml", envelope + coded(:base64, "{longest}\n")).text == longest
+  expect from_email("a.eml", envelope + coded(:base64, "{longest}!")) fails :too_long
 }
 
 test "an email's file may be up to 10 MB" with test_tabs {
@@ -257,11 +258,6 @@ test "an email's file may be up to 10 MB" with test_tabs {
     expect form_alerts(tab)
       == ["Nothing was added. “big.eml” is over 10 MB, so copy its words and paste them."]
   }
-}
-
-test "a file with any other name keeps its headers" with test_tabs {
-  tab = open_files([file_of("a.eml.txt", "To: Ann\n\nHello"), file_of("eml", "To: Ann\n\nHello")])
-  expect tab.texts(css(".cards p")) == ["To: Ann Hello", "To: Ann Hello"]
 }
 
 const note = "Please see my note below."

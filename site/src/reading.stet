@@ -1,7 +1,7 @@
 // A document with its words found, which only has to be done again when the pile changes.
 import unicode
+import ./blanks { looks_blank }
 import ./documents { Document }
-import ./samples { looks_blank }
 import ./words { Spelling }
 
 pub type Reading {
