@@ -5,9 +5,9 @@ import extra/diff_view
 import extra/prose_diff
 import ./differences { Difference }
 import ./highlights
-import ./parts { IgnoredKey, Sheet }
 import ./phrases { Overlap }
 import ./settings { Threshold }
+import ./sheet { IgnoredKey, Sheet }
 import ./symbols
 import ./trace { Side, Trace }
 
@@ -110,7 +110,9 @@ view SideBySide(trace: Trace, found: [Difference]) {
 
     @wanted = index
     await next_draw()
-    for side in Side.all { scroll_to_current(side) }
+
+    // The difference starts a third of the way down each sheet, so that the two are level.
+    for side in Side.all { sheet.scroll_to(side, "current", 1.0 / 3.0) }
     Window.scroll_into_view("side-by-side")
   }
 
@@ -143,14 +145,6 @@ view SideBySide(trace: Trace, found: [Difference]) {
   </div>
 }
 
-// The difference starts a third of the way down each sheet, so that the two are level.
-fn scroll_to_current(side: Side) {
-  place = document.query_selector(".sheet[data-side={side.name}] .current") else return
-  paper = place.closest("p") else return
-  (inner, outer) = (place.get_bounding_client_rect(), paper.get_bounding_client_rect())
-  paper.scroll_top += inner.top - outer.top - outer.height / 3.0
-}
-
 fn heading(trace: Trace) -> Str {
   if trace.a.entry.document.text == trace.b.entry.document.text { return "These are exact copies" }
   if trace.has_identical_wording() {
@@ -168,19 +162,13 @@ view Highlighted(trace: Trace, found: [Difference], side: Side, current: Size?) 
   live pieces = highlights.pieces(trace, side, found)
 
   <Sheet side={side} document={trace.version(side).entry.document}>
-    // The sheet looks for its direction again after each insertion, which is slow in a text that
-    // has no letters. So the pieces go in as groups.
-    for place, group in @pieces.chunks(200) key place {
-      <span>
-        for index, piece in group key index {
-          match piece.marking {
-            :plain => "{piece.text}"
-            :ignored => <s>{piece.text}</s>
-            :differs(number) => <mark class.current={number == current}>{piece.text}</mark>
-            :lacks(number) => <span class="gap" class.current={number == current}></span>
-          }
-        }
-      </span>
+    for index, piece in @pieces key index {
+      match piece.marking {
+        :plain => "{piece.text}"
+        :ignored => <s>{piece.text}</s>
+        :differs(number) => <mark class.current={number == current}>{piece.text}</mark>
+        :lacks(number) => <span class="gap" class.current={number == current}></span>
+      }
     }
   </Sheet>
 }

@@ -1,6 +1,5 @@
 // Small pieces that several screens draw.
 import ./buckets
-import ./documents { Document }
 import ./report { Outcome, Pair, Report }
 import ./settings { Banding }
 import ./trace { Side, Stage, Trace }
@@ -39,21 +38,5 @@ pub view Holders(trace: Trace, side: Side, phrase: Str) {
     <small class="holders" data-side="both">"in both"</small>
   } else {
     <small class="holders" data-side={side}>"only in {side.letter}"</small>
-  }
-}
-
-// A document's text, on a sheet of paper.
-pub view Sheet(side: Side, document: Document, children: view()) {
-  <article class="sheet" data-side={side}>
-    <h3><Letter side={side}/>{document.name()}</h3>
-    <p tabindex="0" dir="auto">children()</p>
-  </article>
-}
-
-pub view IgnoredKey(trace: Trace) {
-  if trace.has_ignored_words() {
-    <p class="ignored-key">
-      <s>"Struck through"</s> " means ignored, as part of a passage on your list."
-    </p>
   }
 }

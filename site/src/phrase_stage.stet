@@ -1,7 +1,8 @@
 // The first stage: the two texts, and a window that slides along them a word at a time.
 import browser
-import ./parts { Holders, IgnoredKey, Letter, Sheet, number_text }
+import ./parts { Holders, Letter, number_text }
 import ./ranking
+import ./sheet { IgnoredKey, Sheet }
 import ./signatures { phrase_number }
 import ./spots { Spot }
 import ./trace { Side, Trace }
@@ -114,7 +115,9 @@ view HeatedText(trace: Trace, side: Side, spot: Spot, on.move: Spot) {
     restart on @start
 
     await next_draw()
-    scroll_to_phrase(side)
+
+    // Scrolling the page too would pull the slider from under the pointer.
+    sheet.scroll_to(side, "framed", 0.5, only_if_hidden: true)
   }
 
   <Sheet side={side} document={@version.entry.document}>
@@ -143,14 +146,4 @@ view HeatedText(trace: Trace, side: Side, spot: Spot, on.move: Spot) {
       }
     }
   </Sheet>
-}
-
-// This scrolls only the sheet. Scrolling the page too would pull the slider from under the pointer.
-fn scroll_to_phrase(side: Side) {
-  word = document.query_selector(".sheet[data-side={side.name}] .framed") else return
-  paper = word.parent_element else return
-  (inner, outer) = (word.get_bounding_client_rect(), paper.get_bounding_client_rect())
-  if inner.top < outer.top or inner.bottom > outer.bottom {
-    paper.scroll_top += inner.top - outer.top - outer.height / 2.0
-  }
 }

@@ -23,3 +23,11 @@ test "a sheet runs the way of its text's first letter, and keeps up with an edit
   edit_text(tab, "B", "2026: no הגשר סגור")
   expect directions(tab) == ["right to left", "left to right"]
 }
+
+// A test's clock can't show the seconds that this costs, so it looks for the cause.
+test "no piece of a text is drawn where the browser would search it for a direction" {
+  tab = open_pile(["1 2 3 4", "1 2 3 5"])
+  tab.visit("/?show=pair&a=1&b=2&stage={each("phrases", "exact")}")
+  expect tab.count(css(".sheet :is(.word, mark)")) > 0
+  expect tab.count(css("[dir=auto] :is(.word, mark)")) == 0
+}
