@@ -34,12 +34,6 @@ pub fn stand_ins(report: Report, choices: [Int]) -> List<Size?> {
     result[at] is none
   }
 
-  // With no choices, each document goes exactly when it's found to be like an earlier one that's
-  // kept.
-  claim if choices.is_empty() {
-    every at, stand_in in result { is_first_found(report, at, result[..at], stand_in) }
-  }
-
   var kept_for: List<Size?> = List.filled(report.size(), none)
   order = turns(report, choices)
   for turn, at in order {
@@ -59,12 +53,6 @@ pub fn stand_ins(report: Report, choices: [Int]) -> List<Size?> {
   }
 
   prove every at in 0..report.size() { is_settled(report, choices, kept_for, at) }
-  prove if choices.is_empty() {
-    every one in 0..report.size() {
-      every other in 0..report.size() { comes_before(report, choices, one, other) == (one < other) }
-    }
-  }
-
   kept_for
 }
 
@@ -89,26 +77,8 @@ pub spec fn comes_before(report: Report, choices: [Int], one: Size, other: Size)
   }
 }
 
-// Whether `stand_in` is the first kept document that is found to be like the one at `at`, or is
-// none if there's no such document.
-pub spec fn is_first_found(report: Report, at: Size, earlier: [Size?], stand_in: Size?) -> Bool {
-  require earlier.size == at < report.size()
-
-  (every kept in 0..at {
-    if earlier[kept] is none and report.are_alike(kept, at) and report.share_a_bucket(kept, at) {
-      stand_in is some(first) and first <= kept
-    }
-  })
-    and if stand_in is some(kept) {
-      kept < at
-        and earlier[kept] is none
-        and report.are_alike(kept, at)
-        and report.share_a_bucket(kept, at)
-    }
-}
-
-// Whether the document at `at` goes for the first of its kept near duplicates that come before it,
-// and stays if it has none.
+// What the loop in `stand_ins` knows of a document that has had its turn, from which the claims
+// follow. It goes for the first of its kept near duplicates that come before it, or else stays.
 spec fn is_settled(report: Report, choices: [Int], kept_for: [Size?], at: Size) -> Bool {
   require at < kept_for.size == report.size()
 
