@@ -217,3 +217,37 @@ test "spell checking is off in every field that takes text" {
     expect (step, tab.count(css(field)), unchecked) == (step, count, count)
   }
 }
+
+test "the example in README.md works as shown" {
+  set_time_limit(120s)
+  tab = open_pile([
+    "Inspectors found deep cracks in the north span,\nand the city will close the bridge on Friday.",
+    "Inspectors found ordinary wear in the north span,\nand the city will close the bridge on Friday.",
+    "Lunch is at noon on Friday in the staff room.",
+    "Approved.",
+  ])
+  tab.click("Results")
+  expect tab.is_visible("The buckets picked 1 of 3 pairs for a closer look")
+  expect score_headings(tab) == ["1 Near duplicate", "0 Missed pairs", "0 False leads"]
+  expect tab.is_visible("Thinning would set aside 1 of 4 documents")
+  expect tab.texts(css(".losses li b, .too-short b"))
+    == ["2. Inspectors found ordinary wear in the north spa…", "4. Approved."]
+
+  tab.click("Follow a pair")
+  expect (tab.value("Document A"), tab.value("Document B")) == ("1", "2")
+  expect tab.texts(css(".staircase [aria-current=true] :is(.phrase, .holders)"))
+    == ["inspectors found deep", "only in A"]
+  expect tab.texts(css("[role=tab] small"))
+    == ["15 in A, 15 in B", "16 of 24 agree", "2 of 8 shared", "57% shared"]
+  for step in ["Next: Signatures", "Next: Buckets"] { tab.click(step) }
+  expect tab.texts(css(".shared h3")) == ["Band 6 Same bucket", "Band 8 Same bucket"]
+  tab.click("Next: Exact check")
+  expect tab.texts(css(".verdict, .tally b, mark"))
+    == ["Near duplicate", "11 of 19 phrases shared (57%).", "deep cracks", "ordinary wear"]
+
+  tab.type("Bands", "5")
+  expect tab.texts(css(".verdict")) == ["Missed pair"]
+  tab.click("Reset the settings")
+  tab.type("Threshold", "60")
+  expect tab.texts(css(".verdict")) == ["False lead"]
+}

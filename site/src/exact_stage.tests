@@ -280,7 +280,13 @@ test "a changed sign gets a warning beside an ignored passage, but not one insid
   expect tab.is_visible(only_ignored) and not tab.is_visible(symbol_warning)
 }
 
-// This has 365 rows, each of a date and 24 readings. REVIEWS.md has the script that made it.
+// This has 365 rows, each of a date and 24 readings. It was made by this Python script:
+//
+//     import datetime, random
+//     random.seed(1)
+//     rows = [str(datetime.date(2025, 1, 1) + datetime.timedelta(day)) + " "
+//             + " ".join(str(random.randrange(100)) for hour in range(24)) for day in range(365)]
+//     open("year.txt", "w").write("\n".join(rows))
 const year: Str = embed "year.txt"
 
 fn year_without(month: Str) -> Text {
