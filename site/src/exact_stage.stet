@@ -1,5 +1,4 @@
 // The last stage: the exact count, and the words that differ.
-import browser
 import icons { Icon }
 import extra/diff_view
 import extra/prose_diff

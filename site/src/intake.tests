@@ -1,4 +1,4 @@
-import test_tabs { BrowserTab, css, open_tab }
+import test_tabs { css, open_tab }
 import ./helpers { add_documents, edit_text, form_alerts, paste_box, titles }
 
 with test_tabs

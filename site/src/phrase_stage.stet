@@ -1,5 +1,4 @@
 // The first stage: the two texts, and a window that slides along them a word at a time.
-import browser
 import ./parts { Holders, Letter, number_text }
 import ./ranking
 import ./sheet { IgnoredKey, Sheet }

@@ -1,7 +1,6 @@
 // One pair of documents, and how it fared at each stage.
 import ./buckets
 import ./corpus { Entry }
-import ./differences { Difference, Stretch, PausedWords }
 import ./documents { Document }
 import ./matching { remaining }
 import ./phrases { Overlap }
